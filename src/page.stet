@@ -1,0 +1,76 @@
+// A text file seen as an editor shows it, in lines and columns. A page can only be changed by
+// typing one plain character over another, so nothing on it ever shifts.
+import unicode
+
+const tab_width = 8
+
+// What a column holds if its character is neither plain nor a tab.
+const other_character: u8 = 0
+
+// Both count from 0.
+pub data Place { line: Size, column: Size }
+
+pub Place is Shown {
+  fn text(self) -> LogLine { "line {@line + 1}, column {@column + 1}" }
+}
+
+pub type Page {
+  // The file, with whatever has been typed over it.
+  pub readonly bytes: List<u8>,
+  // One byte for each column of each line.
+  pub readonly lines: List<List<u8>>,
+  // Where each of those columns' characters starts in `bytes`.
+  offsets: List<List<Size>>,
+}
+
+// A plain character is one byte long and one column wide.
+pub fn is_plain(byte: u8) -> Bool { byte is ' '..='~' }
+
+pub fn is_blank(byte: u8) -> Bool { byte is ' ' | '\t' }
+
+// Returns the size in bytes and the width in columns of the character at `offset`.
+fn measure(bytes: [u8], offset: Size, column: Size) -> (Size, Size) {
+  if bytes[offset] == '\t' { return (1, tab_width - column % tab_width) }
+
+  // Older drawings are in a code page such as Latin-1, where each byte fills one column.
+  (character, size) = bytes.decode_char(offset) else return (1, 1)
+  (size, unicode.char_width(character))
+}
+
+pub fn Page.new(bytes: [u8]) -> Page {
+  var lines: List<List<u8>> = [[]], offsets: List<List<Size>> = [[]], offset = 0
+  while offset < bytes.size {
+    byte = bytes[offset]
+    line = lines.size - 1
+    (size, width) = measure(bytes, offset, lines[line].size)
+    lines[line].grow_by(width, if is_plain(byte) or byte == '\t' { byte } else { other_character })
+    offsets[line].grow_by(width, offset)
+    if byte == '\n' {
+      lines.push([])
+      offsets.push([])
+    }
+
+    offset += size
+  }
+
+  Page { bytes, lines, offsets }
+}
+
+// The page is blank beyond the end of each line, and below the last.
+pub fn Page.at(self, place: Place) -> u8 {
+  if place.line < @lines.size and place.column < @lines[place.line].size {
+    @lines[place.line][place.column]
+  } else {
+    ' '
+  }
+}
+
+pub fn Page.type_over(edit self, place: Place, byte: u8) {
+  require place.line < @lines.size and place.column < @lines[place.line].size
+  require is_plain(byte)
+
+  offset = @offsets[place.line][place.column]
+  if not is_plain(@bytes[offset]) { panic("only a plain character can be typed over") }
+  @bytes[offset] = byte
+  @lines[place.line][place.column] = byte
+}

@@ -1,0 +1,42 @@
+fn column_of_x(line: [u8]) -> Int? { Page.new(line).lines[0].find('x') }
+
+test "columns are counted as an editor shows them" {
+  expect column_of_x("abx") == 2
+  expect column_of_x("9°Cx") == 3
+  expect column_of_x("e\u{301}x") == 1
+  expect column_of_x("復水器x") == 6
+  expect column_of_x("\u{feff}x") == 0
+  expect column_of_x("\tx") == 8
+  expect column_of_x("1234567\tx") == 8
+  expect column_of_x("12345678\tx") == 16
+  expect column_of_x(['9', 0xb0, 'C', 'x']) == 3
+}
+
+test "a line ends at LF or CR LF" { expect Page.new("a\r\nb\nc").lines == [['a'], ['b'], ['c']] }
+
+test "the page is blank beyond its text" {
+  page = Page.new("ab\n")
+  expect page.at(Place { line: 0, column: 1 }) == 'b'
+  expect page.at(Place { line: 0, column: 2 }) == ' '
+  expect page.at(Place { line: 9, column: 0 }) == ' '
+}
+
+test "typing over a character changes that byte alone" {
+  var page = Page.new("é\to\r\n復o")
+  page.type_over(Place { line: 0, column: 8 }, 'X')
+  page.type_over(Place { line: 1, column: 2 }, '?')
+  expect page.bytes == "é\tX\r\n復?".bytes
+}
+
+test "a page that's been typed over reads back the same" (bytes: List<u8>) {
+  original = Page.new(bytes)
+  var page = copy original
+  for line, columns in original.lines {
+    for column, byte in columns {
+      if is_plain(byte) { page.type_over(Place { line, column }, 'X') }
+    }
+  }
+
+  expect page.bytes == bytes.map(byte => if is_plain(byte) { 'X' } else { byte })
+  expect Page.new(page.bytes) == page
+}
