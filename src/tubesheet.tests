@@ -1,0 +1,30 @@
+import ./samples { sheet_of }
+
+test "positions skip the stagger, gaps and supports" {
+  sheet = sheet_of(["o o o o o", " X   # ? o"])
+  expect sheet.locate(1, 1) == Spot { y: 0, x: 0 }
+  expect sheet.locate(1, 5) == Spot { y: 0, x: 8 }
+  expect sheet.locate(2, 1) == Spot { y: 1, x: 1 }
+  expect sheet.locate(2, 2) == Spot { y: 1, x: 7 }
+  expect sheet.locate(2, 3) == Spot { y: 1, x: 9 }
+}
+
+test "an address with no tube is refused" {
+  sheet = sheet_of(["o # o"])
+  expect sheet.locate(each(0, 2), 1) fails :no_such_row
+  expect sheet.locate(1, each(-1, 0, 3, Int.max_value())) fails :no_such_position(2)
+}
+
+test "rows are found by their numbers, in any order" {
+  var sheet = sheet_of(["o", "o"])
+  sheet.lines[0].row = 40
+  expect sheet.locate(40, 1) == Spot { y: 0, x: 0 }
+  expect sheet.locate(2, 1) == Spot { y: 1, x: 0 }
+}
+
+test "a row number that's used twice is refused, even if only one of the rows is long enough" {
+  var sheet = sheet_of(["o", "o", "o o"])
+  sheet.lines[2].row = 1
+  expect sheet.locate(1, each(1, 2)) fails :repeated_row
+  expect sheet.locate(2, 1) == Spot { y: 1, x: 0 }
+}
