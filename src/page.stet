@@ -74,3 +74,8 @@ pub fn Page.type_over(edit self, place: Place, byte: u8) {
   @bytes[offset] = byte
   @lines[place.line][place.column] = byte
 }
+
+// Something on the page that keeps it from being used.
+pub data Flaw { message: Text }
+
+pub fn Place.flaw(self, message: Str) -> Flaw { Flaw { message: "{self}: {message}" } }

@@ -1,0 +1,128 @@
+// Finds the end views on a page. Each is in a frame, and whatever is outside the frames is notes.
+//
+//       +- Bundle A inlet -+
+//     1 |   o o X # o o    |
+//     2 |  o o o o#o o o   |
+//       +------------------+
+import ./page { Page, Place, is_blank }
+import ./tubesheet { Cell, Line, Mark, Tubesheet }
+
+const support_symbols = ascii_set(`#=|-+/\`)
+const title_padding = ascii_set("- ")
+
+pub type End = inlet | outlet
+
+// The area inside a frame's edges.
+pub data Frame { top: Size, left: Size, height: Size, width: Size }
+
+// `drawn` is laid out as it is on the page, whichever end it shows.
+pub data View { bundle: Text, end: End, frame: Frame, drawn: Tubesheet }
+
+pub fn Frame.corner(self) -> Place { Place { line: @top - 1, column: @left - 1 } }
+
+// Returns the name in capitals, since "a" and "A" are the same bundle.
+pub fn bundle_name(word: [u8]) -> Text? {
+  if not word.all(byte => byte.is_letter() or byte.is_digit() or byte is '-' | '_' | '.') {
+    return none
+  }
+
+  word.upper_ascii().into_text()
+}
+
+// Returns none if this isn't the top edge of an end view. `edge` is the text between two corners.
+fn read_title(edge: [u8], corner: Place) -> (Text, End)? {
+  words = edge.trim_chars(title_padding).words().list()
+  if not (edge.starts_with("-") and (try words.first()).equals_no_case_ascii("bundle")) {
+    return none
+  }
+
+  if words is [_, name_word, end_word]
+      and bundle_name(name_word) is some(name)
+      and End.all.first_where(end => end_word.equals_no_case_ascii(end.name)) is some(end) {
+    return (name, end)
+  }
+
+  fail corner.flaw("expected a title such as \"Bundle A inlet\" or \"Bundle A outlet\"")
+}
+
+// Follows a frame's sides down from its top corners.
+fn trace_frame(page: Page, corner: Place, right: Size) -> Frame {
+  left = corner.column
+  var line = corner.line + 1
+  while page.at(Place { line, column: left }) == '|' {
+    side = Place { line, column: right }
+    if page.at(side) != '|' { fail side.flaw("expected the frame's right side, |") }
+    line += 1
+  }
+
+  for column in left..=right {
+    place = Place { line, column }
+    expected: u8 = if column == left or column == right { '+' } else { '-' }
+    if page.at(place) != expected {
+      fail place.flaw("expected the frame's left side, |, or its bottom edge, +---+")
+    }
+  }
+
+  // If a divider passed for the bottom edge, the tubes below it would go uncounted.
+  if [left, right].all(column => page.at(Place { line: line + 1, column }) == '|') {
+    fail Place { line, column: left }.flaw("the frame goes on below this edge: draw it as |---|")
+  }
+
+  top = corner.line + 1
+  Frame { top, left: left + 1, height: line - top, width: right - left - 1 }
+}
+
+// Skipping an unknown character would renumber the rest of its row, if it was meant as a tube.
+fn read_cell(page: Page, place: Place) -> Cell {
+  symbol = page.at(place)
+  if is_blank(symbol) { return :gap }
+  if support_symbols.has(symbol) { return :support }
+
+  mark = Mark.all.first_where(mark => mark.symbol == symbol)
+    else fail place.flaw(`expected a tube (o X ?), a support (# = | - + / \) or a space`)
+
+  :tube(mark)
+}
+
+// The row number is the last word before the frame's left side.
+fn read_row_number(page: Page, side: Place) -> Int {
+  margin = page.lines[side.line][..side.column].trim_end()
+  start = (margin.find_last_where(byte => is_blank(byte) or byte == '|') else -1) + 1
+  margin[start..].parse_digits(10) else fail side.flaw("expected a row number left of the frame")
+}
+
+fn read_line(page: Page, frame: Frame, line: Size) -> Line {
+  var cells = List<Cell>()
+  for column in frame.left..frame.left + frame.width {
+    place = Place { line, column }
+    cell = read_cell(page, place)
+    if cell.is_tube() and cells.last() is some(:tube(_)) {
+      fail place.flaw("tubes in a row have to be at least two columns apart")
+    }
+
+    cells.push(cell)
+  }
+
+  if not cells.any(cell => cell.is_tube()) { return Line { row: none, cells } }
+  Line { row: read_row_number(page, Place { line, column: frame.left - 1 }), cells }
+}
+
+// Returns them in reading order.
+pub fn find_views(page: Page) -> List<View> {
+  var views = List<View>()
+  for line, columns in page.lines {
+    var previous_plus: Size? = none
+    for right, byte in columns {
+      if byte != '+' { continue }
+      left = replace(edit previous_plus, right) else continue
+      corner = Place { line, column: left }
+      (bundle, end) = read_title(columns[left + 1..right], corner) else continue
+      frame = trace_frame(page, corner, right)
+      var lines = List<Line>()
+      for y in 0..frame.height { lines.push(read_line(page, frame, frame.top + y)) }
+      views.push(View { bundle, end, frame, drawn: Tubesheet { lines } })
+    }
+  }
+
+  views
+}
