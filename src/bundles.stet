@@ -1,0 +1,100 @@
+// Joins each bundle's two end views into one tubesheet, and draws both views from it.
+import ./page { Flaw, Page, Place }
+import ./tubesheet { Cell, Spot, Tubesheet }
+import ./views { End, Frame, View, find_views }
+
+pub data Bundle { name: Text, inlet: Frame, outlet: Frame, sheet: Tubesheet }
+
+// Where a spot is drawn in one of the views. The outlet is the inlet flipped left to right.
+pub fn Bundle.place(self, end: End, spot: Spot) -> Place {
+  match end {
+    :inlet => Place { line: @inlet.top + spot.y, column: @inlet.left + spot.x }
+    :outlet => Place {
+      line: @outlet.top + spot.y,
+      column: @outlet.left + @outlet.width - 1 - spot.x,
+    }
+  }
+}
+
+// An inspection mark is worked out afresh in each run, so the views needn't agree on it yet.
+table describe(cell: Cell) -> Str {
+  :gap            => "a gap"
+  :support        => "a support"
+  :tube(:plugged) => "a plugged tube"
+  :tube(_)        => "a sound tube"
+}
+
+// Refuses views that disagree, since nothing says which of them is right.
+fn join(inlet: View, outlet: View) -> Bundle {
+  (height, width) = (inlet.frame.height, inlet.frame.width)
+  if outlet.frame.height != height or outlet.frame.width != width {
+    fail outlet.frame.corner()
+      .flaw("this frame isn't the same size as the inlet's, at {inlet.frame.corner()}")
+  }
+
+  bundle = Bundle {
+    name: inlet.bundle,
+    inlet: inlet.frame,
+    outlet: outlet.frame,
+    sheet: inlet.drawn,
+  }
+
+  for y, line in inlet.drawn.lines {
+    twin_line = outlet.drawn.lines[y]
+    for x, cell in line.cells {
+      (here, there) = (describe(cell), describe(twin_line.cells[width - 1 - x]))
+      if here != there {
+        spot = Spot { y, x }
+        fail bundle.place(:inlet, spot).flaw(
+          "the inlet view has {here}, but the outlet view has {there} at {bundle.place(:outlet, spot)}"
+        )
+      }
+    }
+
+    if line.row is some(row) and twin_line.row is some(twin_row) and row != twin_row {
+      fail Place { line: outlet.frame.top + y, column: outlet.frame.left - 1 }.flaw(
+        "row {twin_row} is row {row} in the inlet view"
+      )
+    }
+  }
+
+  bundle
+}
+
+pub fn read_bundles(page: Page) -> List<Bundle> {
+  var views = Map<(Text, End), View>()
+  for view in take find_views(page) {
+    key = (view.bundle, view.end)
+    if views.get(key) is some(first) {
+      fail view.frame.corner()
+        .flaw("bundle {view.bundle} already has an {view.end} view, at {first.frame.corner()}")
+    }
+
+    views[key] = view
+  }
+
+  if views.is_empty() {
+    fail Flaw { message: "no frame has a title such as +- Bundle A inlet -+" }
+  }
+
+  var bundles = List<Bundle>()
+  for (name, end), view in views {
+    other_end: End = if end == :inlet { :outlet } else { :inlet }
+    twin = views.get((name, other_end))
+      else fail view.frame.corner().flaw("bundle {name} has no {other_end} view")
+    if end == :inlet { bundles.push(join(view, twin)) }
+  }
+
+  bundles
+}
+
+// Types each tube's mark into both views.
+pub fn Bundle.draw(self, edit page: Page) {
+  for y, line in @sheet.lines {
+    for x, cell in line.cells {
+      :tube(mark) = cell else continue
+      page.type_over(@place(:inlet, Spot { y, x }), mark.symbol)
+      page.type_over(@place(:outlet, Spot { y, x }), mark.symbol)
+    }
+  }
+}
