@@ -1,0 +1,106 @@
+// Reads an outage's list of tubes, and carries it out. Each line is like "plug A 12 7".
+import ./bundles { Bundle }
+import ./tubesheet { Cell, Spot }
+import ./views { bundle_name }
+
+pub table Action | done: Str {
+  plug           | "plugged"
+  restore        | "restored"
+}
+
+pub data Address { bundle: Text, row: Int, position: Int }
+
+pub Address is Shown {
+  fn text(self) -> Text { "{@bundle} {@row} {@position}" }
+}
+
+// `bundle` is an index into the map's bundles.
+pub data Tube { bundle: Size, spot: Spot }
+
+pub data Order { action: Action, tube: Tube }
+
+// Holds a message for each line of the list that's refused.
+pub data Rejection { messages: List<Text> }
+
+type BadLine { reason: Text }
+
+fn parse_entry(words: [Str]) -> (Action, Address)? {
+  [verb, bundle, row, position] = words else return none
+  action = try Action.all.first_where(
+    action => verb.equals_no_case_ascii(action.name) or verb.equals_no_case_ascii(action.done)
+  )
+  (
+    action,
+    Address {
+      bundle: try bundle_name(bundle),
+      row: try row.parse_digits(10),
+      position: try position.parse_digits(10),
+    },
+  )
+}
+
+fn find_tube(bundles: [Bundle], address: Address) -> Tube {
+  bundle = bundles.find_where(bundle => bundle.name == address.bundle)
+    else fail BadLine { reason: "{address}: the map has no bundle {address.bundle}" }
+
+  spot = bundles[bundle].sheet.locate(address.row, address.position) catch miss {
+    reason = match miss {
+      :no_such_row => "the bundle has no row {address.row}"
+      :repeated_row => "more than one row is numbered {address.row}"
+      :no_such_position(tube_count) => "the row's positions are 1 to {tube_count}"
+    }
+
+    fail BadLine { reason: "{address}: {reason}" }
+  }
+
+  Tube { bundle, spot }
+}
+
+// Returns one order for each tube, however often it's listed. If any line is wrong, it refuses the
+// whole list.
+pub fn read_orders(list: [u8], bundles: [Bundle]) -> List<Order> {
+  var orders = List<Order>(), messages = List<Text>()
+  var first_mentions = Map<Tube, (Action, Int)>()
+  text = list.utf8_lossy().trim_prefix("\u{feff}").replace(",", " ")
+  for index, line in text.lines() {
+    line_number = index + 1
+    words = line.cut('#').0.words().list()
+    if words.is_empty() { continue }
+
+    (action, address) = parse_entry(words) else {
+      messages.push(
+        "line {line_number}: expected plug or restore, then a bundle, a row and a position"
+      )
+      continue
+    }
+
+    tube = find_tube(bundles, address) catch bad_line {
+      messages.push("line {line_number}: {bad_line.reason}")
+      continue
+    }
+
+    if first_mentions.get(tube) is some((first_action, first_line)) {
+      if first_action != action {
+        messages.push("line {line_number}: {address}: line {first_line} has it {first_action.done}")
+      }
+    } else {
+      first_mentions[tube] = (action, line_number)
+      orders.push(Order { action, tube })
+    }
+  }
+
+  if not messages.is_empty() { fail Rejection { messages } }
+  orders
+}
+
+pub fn Tube.cell(self, bundles: [Bundle]) -> Cell { bundles[@bundle].sheet.at(@spot) }
+
+pub fn carry_out(orders: [Order], edit bundles: List<Bundle>) {
+  for order in orders {
+    spot = order.tube.spot
+    bundles[order.tube.bundle].sheet.lines[spot.y].cells[spot.x] = match order.action {
+      :plug => :tube(:plugged)
+      :restore => :tube(:sound)
+    }
+  }
+}

@@ -1,0 +1,69 @@
+import ./samples { sheet_of }
+import ./views { Frame }
+
+fn bundle_of(name: Str, picture: [Str]) -> Bundle {
+  frame = Frame { top: 1, left: 1, height: picture.size, width: picture[0].size }
+  Bundle { name, inlet: frame, outlet: frame, sheet: sheet_of(picture) }
+}
+
+fn two_bundles() -> List<Bundle> {
+  [bundle_of("A", ["o X o", " ? o "]), bundle_of("B", ["o # o"])]
+}
+
+fn after(list: [u8]) -> List<Bundle> {
+  var bundles = two_bundles()
+  carry_out(read_orders(list, bundles), edit bundles)
+  bundles
+}
+
+fn refusals(list: [u8], bundles: [Bundle]) -> List<Text> {
+  _ = read_orders(list, bundles) catch rejection { return rejection.messages }
+  []
+}
+
+test "the listed tubes change, and no others" {
+  expect after("plug A 2 1\nrestore A 1 2\nplug B 1 2\n")
+    == [bundle_of("A", ["o o o", " X o "]), bundle_of("B", ["o # X"])]
+  expect after("") == two_bundles()
+}
+
+test "a list can have comments and blank lines, or come from a spreadsheet" {
+  list = each("# spring\n\n  plug\tB 1 2  # leak\n", "\u{feff}Plugged,b,01,2\r\n")
+  expect after(list) == after("plug B 1 2")
+  expect after(concat(["plug B 1 2 # 40", [0xb0]])) == after("plug B 1 2")
+}
+
+test "a tube that's listed twice gets one order" {
+  expect read_orders("plug A 1 1\nplug a 1 01", two_bundles()).size == 1
+}
+
+test "a tube can't be both plugged and restored" {
+  expect refusals("plug A 1 1\n\nrestore a 1 1", two_bundles())
+    == ["line 3: A 1 1: line 1 has it plugged"]
+}
+
+test "every address that isn't exactly one tube is reported" {
+  var bundles = two_bundles()
+  bundles[0].sheet.lines[1].row = 1
+  expect refusals("plug C 1 1\nplug B 2 1\nplug B 1 1\nplug B 1 3\nplug B 1 0\nplug A 1 1", bundles)
+    == [
+      "line 1: C 1 1: the map has no bundle C",
+      "line 2: B 2 1: the bundle has no row 2",
+      "line 4: B 1 3: the row's positions are 1 to 2",
+      "line 5: B 1 0: the row's positions are 1 to 2",
+      "line 6: A 1 1: more than one row is numbered 1",
+    ]
+}
+
+test "a malformed line is refused" {
+  line = each(
+    "plug A 1",
+    "plug A 1 1 2",
+    "pull A 1 1",
+    "plug A 1 -1",
+    "plug A 1 1-3",
+    "plug A 1 99999999999999999999",
+  )
+  expect refusals(line, two_bundles())
+    == ["line 1: expected plug or restore, then a bundle, a row and a position"]
+}
