@@ -56,3 +56,18 @@ pub fn Tubesheet.locate(self, row: Int, position: Int) -> Spot {
 
   Spot { y, x }
 }
+
+// The things that can be counted. A tube that's marked for inspection is still sound.
+pub type Measure = tubes | plugged | sound | inspect
+
+table counts(measure: Measure, cell: Cell) -> Bool {
+  :tubes   | :tube(_)                         => true
+  :plugged | :tube(:plugged)                  => true
+  :sound   | :tube(:sound) or :tube(:inspect) => true
+  :inspect | :tube(:inspect)                  => true
+  _        | _                                => false
+}
+
+pub fn Line.count(self, measure: Measure) -> Size { @cells.count(cell => counts(measure, cell)) }
+
+pub fn Tubesheet.count(self, measure: Measure) -> Int { @lines.sum(line => line.count(measure)) }

@@ -1,0 +1,117 @@
+// Finds the totals in a map's margins, and refreshes them. A total is in square brackets, and its
+// label says what it counts: [plugged:  12], [A tubes: 480] or [row inspect: 1].
+import ./bundles { Bundle }
+import ./page { Page, Place, is_plain }
+import ./tubesheet { Measure }
+import ./views { bundle_name }
+
+// Bundles are indexes into the map's list of them, and `y` is a line of that bundle's tubesheet.
+type Scope = condenser | bundle(Size) | row(bundle: Size, y: Size)
+
+// The number has the `width` columns from `start`, which are all those between : and ].
+pub type Total {
+  scope: Scope,
+  measure: Measure,
+  start: Place,
+  width: Size,
+  // This is none if it's been left blank.
+  pub readonly printed: Int?,
+}
+
+// A row's total belongs to the nearest view to its left, or if there's none, to its right.
+fn row_beside(bundles: [Bundle], place: Place) -> Scope? {
+  var candidates = List<(Bool, Int, Scope)>()
+  for index, bundle in bundles {
+    for frame in [bundle.inlet, bundle.outlet] {
+      if frame.top <= place.line < frame.top + frame.height {
+        distance = (place.column - frame.left).abs()
+        candidates.push((frame.left > place.column, distance, :row(index, place.line - frame.top)))
+      }
+    }
+  }
+
+  (try candidates.min_by(((is_to_right, distance, _)) => (is_to_right, distance))).2
+}
+
+// `words` are those of the label that come before its measure.
+fn read_scope(words: [[u8]], bundles: [Bundle], place: Place) -> Scope {
+  if words.is_empty() { return :condenser }
+  if words is [word] and word.equals_no_case_ascii("row") {
+    return row_beside(bundles, place) else fail place.flaw("this total isn't beside a row")
+  }
+
+  if words is [word]
+      and bundle_name(word) is some(name)
+      and bundles.find_where(bundle => bundle.name == name) is some(index) {
+    return :bundle(index)
+  }
+
+  fail place.flaw("a total's label can only begin with \"row\" or with a bundle on the map")
+}
+
+// `inside` is the text between the bracket at `place` and the one that closes it. Returns none if
+// that's a note. What looks like half a total is refused, or a typo would leave it stale for ever.
+fn read_total(inside: [u8], place: Place, bundles: [Bundle]) -> Total? {
+  (label, some(field)) = inside.cut(':') else return none
+  words = label.words().list()
+  last_word = try words.last()
+  number = field.trim()
+  printed = number.parse_digits(10)
+  measure = Measure.all.first_where(measure => last_word.equals_no_case_ascii(measure.name)) else {
+    if printed is none { return none }
+    fail place.flaw("a total counts tubes, plugged, sound or inspect: put a note in ( )")
+  }
+
+  if not field.all(byte => is_plain(byte)) or (printed is none and not number.is_empty()) {
+    fail place.flaw("expected only digits and spaces after this total's colon")
+  }
+
+  Total {
+    scope: read_scope(words[..words.size - 1], bundles, place),
+    measure,
+    start: Place { line: place.line, column: place.column + label.size + 2 },
+    width: field.size,
+    printed,
+  }
+}
+
+pub fn find_totals(page: Page, bundles: [Bundle]) -> List<Total> {
+  var totals = List<Total>()
+  for line, columns in page.lines {
+    var opening: Size? = none
+    for column, byte in columns {
+      if byte == '[' { opening = column }
+      if byte == ']'
+          and opening.take() is some(start)
+          and read_total(columns[start + 1..column], Place { line, column: start }, bundles)
+            is some(total) {
+        totals.push(total)
+      }
+    }
+  }
+
+  totals
+}
+
+pub fn Total.value(self, bundles: [Bundle]) -> Int {
+  match @scope {
+    :condenser => bundles.sum(bundle => bundle.sheet.count(@measure))
+    :bundle(index) => bundles[index].sheet.count(@measure)
+    :row(index, y) => bundles[index].sheet.lines[y].count(@measure)
+  }
+}
+
+// A total that's already right is left as it was typed. Any other is aligned to the right.
+pub fn Total.draw(self, bundles: [Bundle], edit page: Page) {
+  value = @value(bundles)
+  if @printed == value { return }
+
+  digits = "{value}"
+  if digits.size > @width {
+    fail @start.flaw("there's no room for {value}: widen this total")
+  }
+
+  for index, byte in digits.pad_start(@width).bytes {
+    page.type_over(Place { line: @start.line, column: @start.column + index }, byte)
+  }
+}

@@ -1,0 +1,68 @@
+import ./bundles { read_bundles }
+
+const two_bundles = """
+                  +- Bundle A inlet --+                  +- Bundle B inlet --+
+  (left margin) 1 | X X ? o           | (the middle.)  1 | X o               | (right side.)
+                  +-------------------+                  +-------------------+
+                  +- Bundle A outlet -+                  +- Bundle B outlet -+
+                1 |           o ? X X |                1 |               o X |
+                  +-------------------+                  +-------------------+
+
+  """
+
+// Returns the map with its totals refreshed, or else the flaw.
+fn refreshed(text: Str) -> Text {
+  var page = Page.new(text)
+  {
+    bundles = read_bundles(page)
+    for total in find_totals(page, bundles) { total.draw(bundles, edit page) }
+  } catch flaw {
+    return flaw.message
+  }
+
+  page.bytes.utf8_lossy()
+}
+
+fn with_foot(foot: Str) -> Text { refreshed(two_bundles + foot).trim_prefix(two_bundles) }
+
+test "each measure is counted, for the condenser or for one bundle" {
+  expect with_foot("[tubes:  ] [plugged: 99] [sound:0] [inspect:    7]")
+    == "[tubes: 6] [plugged:  3] [sound:3] [inspect:    1]"
+  expect with_foot("[A tubes: ] [a Plugged: ] [B sound: ] [B inspect: ]")
+    == "[A tubes:4] [a Plugged:2] [B sound:1] [B inspect:0]"
+}
+
+test "a total that's right is left as it was typed" {
+  expect with_foot("[plugged: 03  ] [plugged: 04  ]") == "[plugged: 03  ] [plugged:    3]"
+}
+
+test "notes aren't totals" {
+  notes = "plugged: 12 (plugged: 12) [see drawing: A4] [12] [] [: 1] ] [plugged: 12"
+  expect with_foot(notes) == notes
+}
+
+fn with_margins(left: Str, middle: Str, right: Str) -> Text {
+  two_bundles
+    .replace("(left margin)", left)
+    .replace("(the middle.)", middle)
+    .replace("(right side.)", right)
+}
+
+test "a row's total belongs to the view on its left, or else to the one on its right" {
+  expect refreshed(with_margins("[row tubes: ]", "[row tubes: ]", "[row tubes: ]"))
+    == with_margins("[row tubes:4]", "[row tubes:4]", "[row tubes:2]")
+}
+
+test "a total that can't be worked out is refused" {
+  expect with_foot("[row plugged: 1]") == "line 7, column 1: this total isn't beside a row"
+  expect with_foot("[{each("C", "A B", "last year")} plugged: 1]")
+    == `line 7, column 1: a total's label can only begin with "row" or with a bundle on the map`
+  expect with_foot("[A pluged: 1]")
+    == "line 7, column 1: a total counts tubes, plugged, sound or inspect: put a note in ( )"
+  expect with_foot("[plugged:{each("1,200", "1 2", "n/a", "\t3", "-3")}]")
+    == "line 7, column 1: expected only digits and spaces after this total's colon"
+}
+
+test "a total that has no room is refused" {
+  expect with_foot("[plugged:]") == "line 7, column 10: there's no room for 3: widen this total"
+}
