@@ -98,3 +98,15 @@ pub fn Bundle.draw(self, edit page: Page) {
     }
   }
 }
+
+// Whether both views show each tube's mark.
+pub fn Bundle.is_drawn_on(self, page: Page) -> Bool {
+  for y, line in @sheet.lines {
+    for x, cell in line.cells {
+      :tube(mark) = cell else continue
+      if End.all.any(end => page.at(@place(end, Spot { y, x })) != mark.symbol) { return false }
+    }
+  }
+
+  true
+}

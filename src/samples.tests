@@ -15,3 +15,25 @@ pub fn sheet_of(picture: [Str]) -> Tubesheet {
     }),
   }
 }
+
+pub const small_map = """
+  Unit 2, 32 °C  [plugged: 1] [inspect: 0]
+    +- Bundle A inlet --+    +- Bundle A outlet -+
+  1 | o o o # o         |  1 |         o # o o o | [row plugged: 0]
+  2 |X o o o o o        |  2 |        o o o o o X| [row plugged: 1]
+  3 | o o o   o         |  3 |         o   o o o | [row plugged: 0] X-ray 2019
+    +-------------------+    +-------------------+
+
+  """
+
+pub const small_list = "plug A 1 1\nplug A 1 2\nplug A 2 3\nplug A 3 1\nrestore A 2 1\nplug A 3 4\n"
+
+pub const small_map_marked = """
+  Unit 2, 32 °C  [plugged: 5] [inspect: 3]
+    +- Bundle A inlet --+    +- Bundle A outlet -+
+  1 | X X ? # o         |  1 |         o # ? X X | [row plugged: 2]
+  2 |? ? X o o o        |  2 |        o o o X ? ?| [row plugged: 1]
+  3 | X o o   X         |  3 |         X   o o X | [row plugged: 2] X-ray 2019
+    +-------------------+    +-------------------+
+
+  """

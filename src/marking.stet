@@ -1,0 +1,49 @@
+// One whole run, from the bytes of a map and a list to the bytes of the new map.
+import ./bundles { Bundle, read_bundles }
+import ./inspection { with_inspection_marks }
+import ./outage { Order, carry_out, read_orders }
+import ./page { Page }
+import ./totals { Total, find_totals }
+
+pub data Marking {
+  map: List<u8>,
+  before: List<Bundle>,
+  after: List<Bundle>,
+  orders: List<Order>,
+  // These hold what was printed before the run.
+  totals: List<Total>,
+}
+
+// Whether a fresh reading of the map finds these bundles in both views, and only true totals.
+fn reads_back(map: [u8], expected: [Bundle]) -> Bool {
+  page = Page.new(map)
+  {
+    found = read_bundles(page)
+    found == expected
+      and found.all(bundle => bundle.is_drawn_on(page))
+      and find_totals(page, found).all(total => total.printed == total.value(found))
+  } catch _ {
+    false
+  }
+}
+
+pub fn mark(map: [u8], list: [u8]) -> Marking {
+  claim if succeeds { reads_back(result.map, result.after) }
+
+  var page = Page.new(map)
+  before = read_bundles(page)
+  totals = find_totals(page, before)
+  orders = read_orders(list, before)
+
+  var after = copy before
+  carry_out(orders, edit after)
+  for edit bundle in after {
+    bundle.sheet = with_inspection_marks(bundle.sheet)
+    bundle.draw(edit page)
+  }
+
+  for total in totals { total.draw(after, edit page) }
+
+  if not reads_back(page.bytes, after) { panic("the new map doesn't read back as it was drawn") }
+  Marking { map: page.bytes, before, after, orders, totals }
+}

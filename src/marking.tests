@@ -1,0 +1,67 @@
+import ./page { Flaw }
+import ./samples { small_list, small_map, small_map_marked }
+
+fn marked(map: Str, list: Str) -> Text { mark(map, list).map.utf8_lossy() }
+
+test "a list changes both views, the inspection marks and the totals" {
+  expect marked(small_map, small_list) == small_map_marked
+}
+
+test "a list that's been carried out changes nothing more" {
+  expect marked(small_map_marked, small_list) == small_map_marked
+}
+
+test "the opposite list brings the old map back" {
+  opposite = small_list.replace("plug", "restore").replace("restore A 2 1", "plug A 2 1")
+  expect marked(small_map_marked, opposite) == small_map
+}
+
+test "CR LF line ends are kept" {
+  expect marked(small_map.replace("\n", "\r\n"), small_list)
+    == small_map_marked.replace("\n", "\r\n")
+}
+
+// Each is a slip that a person might make in the marked map.
+fn slipped_map() -> Text {
+  (right, wrong) = each(
+    ("[plugged: 5]", "[plugged: 4]"),
+    ("| X X ? #", "| X X o #"),
+    ("# ? X X |", "# o X X |"),
+    ("o # ? X X |", "? # ? X X |"),
+  )
+  small_map_marked.replace(right, wrong)
+}
+
+test "stale totals and inspection marks are mended, even with an empty list" {
+  expect marked(slipped_map(), "") == small_map_marked
+}
+
+test "the last check notices a wrong mark or total" {
+  after = mark(small_map, small_list).after
+  expect reads_back(small_map_marked, after)
+  expect not reads_back(small_map, after)
+  expect not reads_back(slipped_map(), after)
+}
+
+test "a total that outgrows its brackets refuses the run" {
+  list = small_list + "plug A 1 3\nplug A 1 4\nplug A 2 2\nplug A 2 4\nplug A 2 5\n"
+  expect mark(small_map.replace("[plugged: 1]", "[plugged:1]"), list) fails Flaw {
+    message: "line 1, column 25: there's no room for 10: widen this total",
+  }
+
+  expect marked(small_map, list).contains("[plugged:10]")
+}
+
+test "a damaged map is refused, or else marked with nothing shifted" (
+  position: u16,
+  new_byte: u8?,
+) {
+  var map = copy small_map.bytes
+  index = Int(position) % map.size
+  if new_byte is some(byte) { map[index] = byte } else { _ = map.remove(index) }
+  marking = mark(map, small_list) catch _ { return }
+  expect marking.map.size == map.size
+  for offset, byte in map {
+    expect marking.map[offset] == byte or "oX? 0123456789".has(byte)
+  }
+}
