@@ -12,7 +12,7 @@ type Scope = condenser | bundle(Size) | row(bundle: Size, y: Size)
 pub type Total {
   scope: Scope,
   measure: Measure,
-  start: Place,
+  pub readonly start: Place,
   width: Size,
   // This is none if it's been left blank.
   pub readonly printed: Int?,

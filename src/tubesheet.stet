@@ -71,3 +71,12 @@ table counts(measure: Measure, cell: Cell) -> Bool {
 pub fn Line.count(self, measure: Measure) -> Size { @cells.count(cell => counts(measure, cell)) }
 
 pub fn Tubesheet.count(self, measure: Measure) -> Int { @lines.sum(line => line.count(measure)) }
+
+// The row and the position of the tube at `spot`.
+pub fn Tubesheet.address_of(self, spot: Spot) -> (Int, Int) {
+  require @at(spot).is_tube()
+
+  line = @lines[spot.y]
+  row = line.row else panic("a line that has a tube has a row number")
+  (row, line.cells[..spot.x + 1].count(cell => cell.is_tube()))
+}

@@ -1,0 +1,68 @@
+// Tells the engineer what a run did.
+import unicode
+import ./bundles { Bundle }
+import ./marking { Marking }
+import ./outage { Address, Order }
+import ./tubesheet { Cell, Spot }
+
+// The place is the one in the inlet view.
+fn tube_row(status: Str, bundle: Bundle, spot: Spot) -> List<Text> {
+  (row, position) = bundle.sheet.address_of(spot)
+  [status, "{Address { bundle: bundle.name, row, position }}", "{bundle.place(:inlet, spot)}"]
+}
+
+fn order_status(order: Order, before: [Bundle]) -> Str {
+  match (order.action, order.tube.cell(before).is_plugged()) {
+    (:plug, true) => "already plugged"
+    (:restore, false) => "already sound"
+    else => order.action.done
+  }
+}
+
+table inspection_status(before: Cell, after: Cell) -> Str? {
+  :tube(:inspect) | :tube(:inspect) => "still to inspect"
+  _               | :tube(:inspect) => "inspect"
+  :tube(:inspect) | :tube(:sound)   => "no longer to inspect"
+  _               | _               => none
+}
+
+// A row for each listed tube, each inspection mark and each total that changed.
+fn rows_of(marking: Marking) -> List<List<Text>> {
+  var rows = marking.orders.map(
+    order => tube_row(
+      order_status(order, marking.before),
+      marking.after[order.tube.bundle],
+      order.tube.spot,
+    )
+  )
+
+  for index, bundle in marking.after {
+    for y, line in bundle.sheet.lines {
+      for x, cell in line.cells {
+        spot = Spot { y, x }
+        status = inspection_status(marking.before[index].sheet.at(spot), cell) else continue
+        rows.push(tube_row(status, bundle, spot))
+      }
+    }
+  }
+
+  for total in marking.totals {
+    value = total.value(marking.after)
+    if total.printed == value { continue }
+    old_value = total.printed.map(printed => "{printed}") else "blank"
+    rows.push(["total", "{old_value} -> {value}", "{total.start}"])
+  }
+
+  rows
+}
+
+pub fn report(marking: Marking) -> Text {
+  var text = unicode.format_table(rows_of(marking), [:left, :left, :left])
+  for bundle in marking.after {
+    sheet = bundle.sheet
+    text.add("Bundle {bundle.name}: {sheet.count(:tubes).with_noun("tube", "tubes")}, ")
+    text.add("{sheet.count(:plugged)} plugged, {sheet.count(:inspect)} to inspect\n")
+  }
+
+  text
+}

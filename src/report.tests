@@ -1,0 +1,33 @@
+import ./marking { mark }
+import ./samples { small_map, small_map_marked }
+
+test "a run with nothing to do reports only the counts" {
+  expect report(mark(small_map, "")) == "Bundle A: 14 tubes, 1 plugged, 0 to inspect\n"
+}
+
+test "each listed tube, inspection mark and changed total has a line" {
+  map = small_map_marked.replace("[inspect: 3]", "[inspect:  ]")
+  expect report(mark(map, "plug A 1 1\nplug A 3 2\nrestore A 1 2\nrestore A 1 4\nplug A 2 4"))
+    == """
+      already plugged   A 1 1       line 3, column 5
+      plugged           A 3 2       line 5, column 7
+      restored          A 1 2       line 3, column 7
+      already sound     A 1 4       line 3, column 13
+      plugged           A 2 4       line 4, column 10
+      still to inspect  A 1 3       line 3, column 9
+      still to inspect  A 2 1       line 4, column 4
+      still to inspect  A 2 2       line 4, column 6
+      inspect           A 3 3       line 5, column 9
+      total             5 -> 6      line 1, column 25
+      total             blank -> 4  line 1, column 38
+      total             2 -> 1      line 3, column 63
+      total             1 -> 2      line 4, column 63
+      total             2 -> 3      line 5, column 63
+      Bundle A: 14 tubes, 6 plugged, 4 to inspect
+
+      """
+}
+
+test "a mark that's cleared is reported" {
+  expect report(mark(small_map_marked, "restore A 1 2")).contains("no longer to inspect  A 1 3")
+}
