@@ -1,0 +1,113 @@
+// These tests run the real main on a simulated machine.
+import server/scenarios {
+  CommandResult, check_all_or_nothing, check_concurrent, read_file, run_command, start_command,
+  write_file,
+}
+import ./samples { small_list, small_map, small_map_marked }
+
+fn with_tool(scene: fn()) {
+  files = [("map", small_map), ("list", small_list), ("other", "plug A 2 6\nrestore A 1 1\n")]
+  scenarios.run(
+    main,
+    autostart: false,
+    files: files.map(((name, text)) => (name, text.bytes)),
+    scene,
+  )
+}
+
+test "mark saves the map, from a file or from standard input" with scenarios {
+  with_tool(() => {
+    result = run_command("mark map {each("list", "-")}", input: small_list)
+    expect result.exit_code == 0 and result.stderr == ""
+    expect result.stdout.ends_with("14 tubes, 5 plugged, 3 to inspect\nThe map is saved.\n")
+    expect read_file("map") == small_map_marked
+    expect run_command("mark map list").stdout.ends_with("\nThe map is up to date.\n")
+  })
+}
+
+test "a dry run gives the same report, and saves nothing" with scenarios {
+  with_tool(() => {
+    dry_run = run_command("mark map list --dry-run")
+    expect read_file("map") == small_map
+    stdout = run_command("mark map list").stdout
+      .replace("The map is saved.", "Dry run: the map wasn't saved.")
+    expect dry_run == CommandResult { stdout }
+  })
+}
+
+test "check finds a stale total, which mark then refreshes" with scenarios {
+  with_tool(() => {
+    counts = "Bundle A: 14 tubes, 1 plugged, 0 to inspect\n"
+    expect run_command("check map") == CommandResult { stdout: counts + "The map is up to date.\n" }
+
+    stale = small_map.replace("[plugged: 1]", "[plugged: 7]")
+    write_file("map", stale)
+    expect run_command("check map") == CommandResult {
+      exit_code: 1,
+      stdout: "total  7 -> 1  line 1, column 25\n{counts}The map is out of date. `tubemap mark` will refresh it.\n",
+    }
+
+    expect read_file("map") == stale
+
+    expect run_command("mark map").exit_code == 0
+    expect read_file("map") == small_map
+  })
+}
+
+test "one bad address refuses the whole list" with scenarios {
+  with_tool(() => {
+    expect run_command("mark map -", input: "plug A 1 5\nplug A 1 1\nplug B 1 1\n")
+      == CommandResult {
+        exit_code: 1,
+        stderr: """
+          tubemap: in the list: line 1: A 1 5: the row's positions are 1 to 4
+          tubemap: in the list: line 3: B 1 1: the map has no bundle B
+          tubemap: nothing was changed
+
+          """,
+      }
+
+    expect read_file("map") == small_map
+  })
+}
+
+test "files that are given in the wrong order are both left alone" with scenarios {
+  with_tool(() => {
+    expect run_command("mark list map") == CommandResult {
+      exit_code: 1,
+      stderr: """
+        tubemap: in the map: no frame has a title such as +- Bundle A inlet -+
+        tubemap: nothing was changed
+
+        """,
+    }
+
+    expect read_file("map") == small_map and read_file("list") == small_list
+  })
+}
+
+test "a missing file or a wrong command line exits with 2" with scenarios {
+  with_tool(() => {
+    expect run_command(each("mark x list", "mark map x", "mark x -n", "check x"))
+      == CommandResult { exit_code: 2, stderr: "tubemap: \"x\": no such file or folder\n" }
+    expect read_file("x") is none
+    expect run_command("mark").exit_code == 2
+  })
+}
+
+test "a report that can't be printed exits with 3, and the map is still saved" with scenarios {
+  with_tool(() => {
+    process = start_command("mark map list")
+    process.close_output()
+    expect process.wait_for_exit(1m) == 3
+    expect read_file("map") == small_map_marked
+  })
+}
+
+test "two runs at once act as if one ran after the other" with scenarios {
+  with_tool(() => check_concurrent("mark map list", each("mark map other", "check map")))
+}
+
+test "whatever fails, the map is the old one or the new one" with scenarios {
+  with_tool(() => check_all_or_nothing("mark map list"))
+}
