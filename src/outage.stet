@@ -1,6 +1,6 @@
 // Reads an outage's list of tubes, and carries it out. Each line is like "plug A 12 7".
 import ./bundles { Bundle }
-import ./tubesheet { Cell, Spot }
+import ./tubesheet { Cell, Spot, has_address }
 import ./views { bundle_name }
 
 pub table Action | done: Str {
@@ -40,6 +40,12 @@ fn parse_entry(words: [Str]) -> (Action, Address)? {
 }
 
 fn find_tube(bundles: [Bundle], address: Address) -> Tube {
+  claim if succeeds {
+    result.bundle < bundles.size
+      and bundles[result.bundle].name == address.bundle
+      and has_address(bundles[result.bundle].sheet, result.spot, address.row, address.position)
+  }
+
   bundle = bundles.find_where(bundle => bundle.name == address.bundle)
     else fail BadLine { reason: "{address}: the map has no bundle {address.bundle}" }
 
@@ -56,13 +62,29 @@ fn find_tube(bundles: [Bundle], address: Address) -> Tube {
   Tube { bundle, spot }
 }
 
+// Each order is for a tube that's on the map, and for a different one.
+pub spec fn can_carry_out(orders: [Order], bundles: [Bundle]) -> Bool {
+  (every order in orders {
+    order.tube.bundle < bundles.size
+      and bundles[order.tube.bundle].sheet.at(order.tube.spot) is :tube(_)
+  })
+    and every later in 0..orders.size {
+      every earlier in 0..later { orders[earlier].tube != orders[later].tube }
+    }
+}
+
 // Returns one order for each tube, however often it's listed. If any line is wrong, it refuses the
 // whole list.
 pub fn read_orders(list: [u8], bundles: [Bundle]) -> List<Order> {
+  claim if succeeds { can_carry_out(result, bundles) }
+
   var orders = List<Order>(), messages = List<Text>()
   var first_mentions = Map<Tube, (Action, Int)>()
   text = list.utf8_lossy().trim_prefix("\u{feff}").replace(",", " ")
   for index, line in text.lines() {
+    invariant can_carry_out(orders, bundles)
+    invariant every order in orders { first_mentions.has(order.tube) }
+
     line_number = index + 1
     words = line.cut('#').0.words().list()
     if words.is_empty() { continue }
@@ -96,6 +118,21 @@ pub fn read_orders(list: [u8], bundles: [Bundle]) -> List<Order> {
 pub fn Tube.cell(self, bundles: [Bundle]) -> Cell { bundles[@bundle].sheet.at(@spot) }
 
 pub fn carry_out(orders: [Order], edit bundles: List<Bundle>) {
+  proved require can_carry_out(orders, bundles)
+  claim bundles.size == (old bundles).size
+
+  // Each listed tube ends up as the list says.
+  claim every order in orders {
+    order.tube.cell(bundles) == :tube(if order.action == :plug { :plugged } else { :sound })
+  }
+
+  // Nothing else changes.
+  claim every tube: Tube {
+    if tube.bundle < bundles.size and orders.all(order => order.tube != tube) {
+      tube.cell(bundles) == tube.cell(old bundles)
+    }
+  }
+
   for order in orders {
     spot = order.tube.spot
     bundles[order.tube.bundle].sheet.lines[spot.y].cells[spot.x] = match order.action {

@@ -34,7 +34,30 @@ pub fn Tubesheet.at(self, spot: Spot) -> Cell {
 }
 
 // Positions count from 1, and only tubes have one.
+spec fn is_at_position(cells: [Cell], x: Int, position: Int) -> Bool {
+  0 <= x < cells.size
+    and cells[x] is :tube(_)
+    and cells[..x].count(cell => cell is :tube(_)) == position - 1
+}
+
+pub spec fn has_address(sheet: Tubesheet, spot: Spot, row: Int, position: Int) -> Bool {
+  0 <= spot.y < sheet.lines.size
+    and sheet.lines[spot.y].row == row
+    and is_at_position(sheet.lines[spot.y].cells, spot.x, position)
+}
+
+spec fn is_repeated(sheet: Tubesheet, row: Int) -> Bool {
+  any y in 0..sheet.lines.size {
+    any below in y + 1..sheet.lines.size {
+      sheet.lines[y].row == row and sheet.lines[below].row == row
+    }
+  }
+}
+
 fn Line.find_position(self, position: Int) -> Size? {
+  claim every x in 0..@cells.size { is_at_position(@cells, x, position) == (result == x) }
+  claim if result is some(x) { x < @cells.size }
+
   var tubes_passed = 0
   for x, cell in @cells {
     if cell.is_tube() {
@@ -47,6 +70,19 @@ fn Line.find_position(self, position: Int) -> Size? {
 }
 
 pub fn Tubesheet.locate(self, row: Int, position: Int) -> Spot {
+  // The tube that's found has this address, and no other tube does.
+  claim if succeeds { has_address(self, result, row, position) }
+  claim if succeeds {
+    every spot: Spot {
+      if has_address(self, spot, row, position) { spot == result }
+    }
+  }
+
+  // An address is only refused if no tube has it, or if two rows have its number.
+  claim if fails and not is_repeated(self, row) {
+    every spot: Spot { not has_address(self, spot, row, position) }
+  }
+
   y = @lines.find_where(line => line.row == row) else fail Miss.no_such_row
   if @lines[y + 1..].any(line => line.row == row) { fail Miss.repeated_row }
 
@@ -75,6 +111,7 @@ pub fn Tubesheet.count(self, measure: Measure) -> Int { @lines.sum(line => line.
 // The row and the position of the tube at `spot`.
 pub fn Tubesheet.address_of(self, spot: Spot) -> (Int, Int) {
   require @at(spot).is_tube()
+  claim has_address(self, spot, result.0, result.1)
 
   line = @lines[spot.y]
   row = line.row else panic("a line that has a tube has a row number")
