@@ -28,12 +28,50 @@ fn is_parted(sheet: Tubesheet, a: Spot, b: Spot) -> Bool {
   sheet.at(Spot { y: a.y, x: b.x }) is :support and sheet.at(Spot { y: b.y, x: a.x }) is :support
 }
 
+// Tubes in a row are two columns apart. In a triangular pattern, that puts rows √3 columns apart.
+spec fn is_within_one_pitch(a: Spot, b: Spot) -> Bool {
+  3 * (a.y - b.y) * (a.y - b.y) + (a.x - b.x) * (a.x - b.x) <= 2 * 2
+}
+
 fn neighbors(sheet: Tubesheet, spot: Spot) -> List<Spot> {
+  // They're the tubes within one pitch that no support parts from this one. A tube in the next
+  // column of the same row is refused when the map is read.
+  claim every other: Spot {
+    result.has(other)
+      == (sheet.at(other) is :tube(_)
+        and is_within_one_pitch(spot, other)
+        and not (other.y == spot.y and (other.x - spot.x).abs() < 2)
+        and not is_parted(sheet, spot, other))
+  }
+
+  claim every later in 0..result.size {
+    every earlier in 0..later { result[earlier] != result[later] }
+  }
+
   spots_around(spot)
     .filter(other => sheet.at(other).is_tube() and not is_parted(sheet, spot, other))
 }
 
+// If one tube is another's neighbor, then that one is its neighbor too.
+pub proof fn neighbors_are_mutual(sheet: Tubesheet, a: Spot, b: Spot) {
+  require sheet.at(a) is :tube(_) and sheet.at(b) is :tube(_)
+  claim neighbors(sheet, a).has(b) == neighbors(sheet, b).has(a)
+}
+
 fn is_surrounded(sheet: Tubesheet, spot: Spot) -> Bool {
+  claim result
+    == (neighbors(sheet, spot).count(other => sheet.at(other) is :tube(:plugged))
+      > neighbors(sheet, spot).count(other => sheet.at(other) is not :tube(:plugged)))
+
+  // A tube that has only plugs around it is never missed, and one that has none is never marked.
+  claim if neighbors(sheet, spot).all(other => sheet.at(other) is :tube(:plugged)) {
+    result == not neighbors(sheet, spot).is_empty()
+  }
+
+  claim if result {
+    any other in neighbors(sheet, spot) { sheet.at(other) is :tube(:plugged) }
+  }
+
   around = neighbors(sheet, spot)
   2 * around.count(other => sheet.at(other).is_plugged()) > around.size
 }
@@ -46,6 +84,17 @@ fn inspected_cell(sheet: Tubesheet, spot: Spot) -> Cell {
 
 // Also clears the mark from each tube that's no longer surrounded.
 pub fn with_inspection_marks(sheet: Tubesheet) -> Tubesheet {
+  claim every spot: Spot {
+    (result.at(spot) is :tube(:inspect))
+      == (sheet.at(spot) is :tube(:sound | :inspect) and is_surrounded(sheet, spot))
+  }
+
+  // No plug is added or hidden, and no tube is added or lost.
+  claim every spot: Spot {
+    (result.at(spot) is :tube(:plugged)) == (sheet.at(spot) is :tube(:plugged))
+      and (result.at(spot) is :tube(_)) == (sheet.at(spot) is :tube(_))
+  }
+
   Tubesheet {
     lines: List.filled_by(sheet.lines.size, y => Line {
       row: sheet.lines[y].row,

@@ -1,8 +1,8 @@
 // One whole run, from the bytes of a map and a list to the bytes of the new map.
 import ./bundles { Bundle, read_bundles }
 import ./inspection { with_inspection_marks }
-import ./outage { Order, carry_out, read_orders }
-import ./page { Page }
+import ./outage { Order, Tube, carry_out, read_orders }
+import ./page { Page, is_unshifted }
 import ./totals { Total, find_totals }
 
 pub data Marking {
@@ -29,6 +29,22 @@ fn reads_back(map: [u8], expected: [Bundle]) -> Bool {
 
 pub fn mark(map: [u8], list: [u8]) -> Marking {
   claim if succeeds { reads_back(result.map, result.after) }
+  claim if succeeds { is_unshifted(map, result.map) }
+
+  // Each listed tube ends up as the list says, and no other tube gains or loses a plug.
+  claim if succeeds {
+    every order in result.orders {
+      order.tube.cell(result.after).is_plugged() == (order.action == :plug)
+    }
+  }
+
+  claim if succeeds {
+    every tube: Tube {
+      if tube.bundle < result.before.size and result.orders.all(order => order.tube != tube) {
+        tube.cell(result.after).is_plugged() == tube.cell(result.before).is_plugged()
+      }
+    }
+  }
 
   var page = Page.new(map)
   before = read_bundles(page)

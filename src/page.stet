@@ -21,6 +21,15 @@ pub type Page {
   pub readonly lines: List<List<u8>>,
   // Where each of those columns' characters starts in `bytes`.
   offsets: List<List<Size>>,
+  pub readonly original: ProofOnly<List<u8>>,
+}
+  claim is_unshifted(@original, @bytes)
+
+// Every byte is where it was, unless one plain character has taken the place of another.
+pub spec fn is_unshifted(before: [u8], after: [u8]) -> Bool {
+  before.size == after.size and every offset in 0..before.size {
+    after[offset] == before[offset] or (32 <= before[offset] <= 126 and 32 <= after[offset] <= 126)
+  }
 }
 
 // A plain character is one byte long and one column wide.
@@ -38,6 +47,8 @@ fn measure(bytes: [u8], offset: Size, column: Size) -> (Size, Size) {
 }
 
 pub fn Page.new(bytes: [u8]) -> Page {
+  claim result.original == bytes
+
   var lines: List<List<u8>> = [[]], offsets: List<List<Size>> = [[]], offset = 0
   while offset < bytes.size {
     byte = bytes[offset]
@@ -53,7 +64,7 @@ pub fn Page.new(bytes: [u8]) -> Page {
     offset += size
   }
 
-  Page { bytes, lines, offsets }
+  Page { bytes, lines, offsets, original: proof_only(bytes) }
 }
 
 // The page is blank beyond the end of each line, and below the last.

@@ -38,5 +38,6 @@ test "a page that's been typed over reads back the same" (bytes: List<u8>) {
   }
 
   expect page.bytes == bytes.map(byte => if is_plain(byte) { 'X' } else { byte })
-  expect Page.new(page.bytes) == page
+  reread = Page.new(page.bytes)
+  expect reread.lines == page.lines and reread.offsets == page.offsets
 }
