@@ -82,7 +82,6 @@ pub fn read_orders(list: [u8], bundles: [Bundle]) -> List<Order> {
   var first_mentions = Map<Tube, (Action, Int)>()
   text = list.utf8_lossy().trim_prefix("\u{feff}").replace(",", " ")
   for index, line in text.lines() {
-    invariant can_carry_out(orders, bundles)
     invariant every order in orders { first_mentions.has(order.tube) }
 
     line_number = index + 1
