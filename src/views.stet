@@ -72,23 +72,23 @@ fn trace_frame(page: Page, corner: Place, right: Size) -> Frame {
   Frame { top, left: left + 1, height: line - top, width: right - left - 1 }
 }
 
-// Skipping an unknown character would renumber the rest of its row, if it was meant as a tube.
-fn read_cell(page: Page, place: Place) -> Cell {
-  symbol = page.at(place)
+fn cell_for(symbol: u8) -> Cell? {
   if is_blank(symbol) { return :gap }
   if support_symbols.has(symbol) { return :support }
+  :tube(try Mark.all.first_where(mark => mark.symbol == symbol))
+}
 
-  mark = Mark.all.first_where(mark => mark.symbol == symbol)
+// Skipping an unknown character would renumber the rest of its row, if it was meant as a tube.
+fn read_cell(page: Page, place: Place) -> Cell {
+  cell_for(page.at(place))
     else fail place.flaw(`expected a tube (o X ?), a support (# = | - + / \) or a space`)
-
-  :tube(mark)
 }
 
 // The row number is the last word before the frame's left side.
-fn read_row_number(page: Page, side: Place) -> Int {
+fn row_number(page: Page, side: Place) -> Int? {
   margin = page.lines[side.line][..side.column].trim_end()
   start = (margin.find_last_where(byte => is_blank(byte) or byte == '|') else -1) + 1
-  margin[start..].parse_digits(10) else fail side.flaw("expected a row number left of the frame")
+  margin[start..].parse_digits(10)
 }
 
 fn read_line(page: Page, frame: Frame, line: Size) -> Line {
@@ -104,7 +104,36 @@ fn read_line(page: Page, frame: Frame, line: Size) -> Line {
   }
 
   if not cells.any(cell => cell.is_tube()) { return Line { row: none, cells } }
-  Line { row: read_row_number(page, Place { line, column: frame.left - 1 }), cells }
+  side = Place { line, column: frame.left - 1 }
+  row = row_number(page, side) else fail side.flaw("expected a row number left of the frame")
+  Line { row, cells }
+}
+
+// Whether the | at `side` has a number before it, and then tubes up to another |.
+fn starts_a_row(page: Page, side: Place) -> Bool {
+  if row_number(page, side) is none { return false }
+  rest = page.lines[side.line][side.column + 1..]
+  drawing = rest[..rest.find_where(byte => cell_for(byte) is none) else rest.size]
+  other_side = drawing.find_last('|') else return false
+  drawing[..other_side].any(byte => cell_for(byte) is some(:tube(_)))
+}
+
+fn Frame.has_left_side_at(self, place: Place) -> Bool {
+  place.column == @left - 1 and @top <= place.line < @top + @height
+}
+
+// If both of a bundle's titles had the same typo, it would pass for notes and go uncounted.
+fn refuse_stray_rows(page: Page, views: [View]) {
+  for line, columns in page.lines {
+    for column, byte in columns {
+      side = Place { line, column }
+      if byte == '|'
+          and starts_a_row(page, side)
+          and not views.any(view => view.frame.has_left_side_at(side)) {
+        fail side.flaw("this row isn't in a frame with a title such as +- Bundle A inlet -+")
+      }
+    }
+  }
 }
 
 // Returns them in reading order.
@@ -124,5 +153,6 @@ pub fn find_views(page: Page) -> List<View> {
     }
   }
 
+  refuse_stray_rows(page, views)
   views
 }

@@ -37,7 +37,19 @@ test "views can stand side by side, at different heights" {
 }
 
 test "a box with another title is a note" {
-  expect find_views(Page.new(one_view.replace("Bundle A inlet", "Key to symbols"))).is_empty()
+  expect find_views(Page.new("""
+      +- Key to symbols -+
+    1 | o sound          |
+      | o X ?            |
+      +------------------+
+    """))
+    .is_empty()
+}
+
+test "numbered rows of tubes under another title are refused" {
+  title = each("- Key to symbols -", "- Bundel A inlet -", "= Bundle A inlet =")
+  expect flaw_in(one_view.replace("- Bundle A inlet -", title))
+    == "line 3, column 3: this row isn't in a frame with a title such as +- Bundle A inlet -+"
 }
 
 test "a title that's nearly right is refused" {
