@@ -22,3 +22,37 @@ SPEC.md is a brief, so these were decided without an engineer to ask.
    plugs.
 6. No character shifts out of its column, and my notes stay as I wrote them.
 7. The map takes my whole list or none of it, even if the run is refused or cut short.
+
+## Other rules
+The list:
+- `plugged` and `restored` can stand for `plug` and `restore`, and `#` starts a comment.
+- Plugging a plugged tube or restoring a sound one is reported and isn't an error, so a list can be
+  run twice.
+- A tube can be listed more than once, but not as both plugged and restored.
+
+The map:
+- A bundle's name is made of ASCII letters, digits, `-`, `_` and `.`. Case doesn't matter in names,
+  titles, labels or the list's words. It does in tube symbols.
+- Row numbers needn't be in order. If two rows of a bundle share one, addresses in them are refused,
+  and the rest of the map can still be marked.
+- An unknown character inside a frame, or two tubes side by side with no column between, is refused.
+- A frame is drawn with `+`, `-` and `|`. A divider across it is `|---|`, since `+---+` ends it.
+- A numbered row of tubes between two `|` is refused unless it's in a titled frame.
+- The views may differ in a `?`, and in which symbol draws a support.
+- Every `?` is worked out afresh in each run, so one that was drawn by hand is cleared unless its
+  tube is surrounded.
+- A support parts two tubes on a diagonal only if it's drawn on both sides of that diagonal.
+- Columns are counted as an editor shows them: tab stops are 8 apart, a wide character takes two,
+  and a byte that isn't UTF-8 takes one. The encoding and the line ends are kept.
+
+Totals:
+- `sound` includes the tubes that are marked `?`. A tube counts once, though it's drawn twice.
+- A total can be left blank. One that changes is aligned to the right of its brackets.
+- `[row …]` belongs to the nearest view to its left, or if there's none, to its right. It always
+  means that row, even if a bundle is named ROW.
+- `[words: number]` is always taken for a total, and refused if its label is unknown. So is a known
+  label that has anything but digits and spaces after its colon.
+
+The report:
+- It gives each tube's line and column in the inlet view, and lists every tube that's to be
+  inspected, whether or not this run flagged it.
