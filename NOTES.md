@@ -26,6 +26,7 @@ SPEC.md is a brief, so these were decided without an engineer to ask.
 ## Other rules
 The list:
 - `plugged` and `restored` can stand for `plug` and `restore`, and `#` starts a comment.
+- A line ends at LF, CR LF or a lone CR.
 - Plugging a plugged tube or restoring a sound one is reported and isn't an error, so a list can be
   run twice.
 - A tube can be listed more than once, but not as both plugged and restored.

@@ -24,6 +24,17 @@ pub data Rejection { messages: List<Text> }
 
 type BadLine { reason: Text }
 
+// A lone CR has to end a line too, or a comment before it would hide all the entries that follow.
+fn plain_text(list: [u8]) -> Text {
+  claim not result.bytes.has('\r')
+
+  list.utf8_lossy()
+    .trim_prefix("\u{feff}")
+    .replace(",", " ")
+    .replace("\r\n", "\n")
+    .replace("\r", "\n")
+}
+
 fn parse_entry(words: [Str]) -> (Action, Address)? {
   [verb, bundle, row, position] = words else return none
   action = try Action.all.first_where(
@@ -80,7 +91,7 @@ pub fn read_orders(list: [u8], bundles: [Bundle]) -> List<Order> {
 
   var orders = List<Order>(), messages = List<Text>()
   var first_mentions = Map<Tube, (Action, Int)>()
-  text = list.utf8_lossy().trim_prefix("\u{feff}").replace(",", " ")
+  text = plain_text(list)
   for index, line in text.lines() {
     invariant every order in orders { first_mentions.has(order.tube) }
 

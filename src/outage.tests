@@ -33,6 +33,13 @@ test "a list can have comments and blank lines, or come from a spreadsheet" {
   expect after(concat(["plug B 1 2 # 40", [0xb0]])) == after("plug B 1 2")
 }
 
+test "a comment ends with its line, however lines end" {
+  line_end = each("\n", "\r\n", "\r")
+  list = "# spring\nplug A 1 1 # leak\nplug B 1 2\n".replace("\n", line_end)
+  expect after(list) == after("plug A 1 1\nplug B 1 2")
+  expect refusals(list + "plug C 1 1", two_bundles()) == ["line 4: C 1 1: the map has no bundle C"]
+}
+
 test "a tube that's listed twice gets one order" {
   expect read_orders("plug A 1 1\nplug a 1 01", two_bundles()).size == 1
 }
