@@ -5,6 +5,7 @@ import ./outage { Rejection }
 
 const row_count = 4
 const holes_per_row = 5
+const view_width = 19
 
 table Hole | symbol: Str {
   sound    | "o"
@@ -16,14 +17,42 @@ table Hole | symbol: Str {
 
 type Layout = in_line | even_rows_indented | odd_rows_indented
 
-data Model { layout: Layout, holes: [[Hole; holes_per_row]; row_count] }
+// Where the outlet view is, from the inlet view.
+type Arrangement = right | left | below | above | right_and_lower
 
 type Row = Int where 1 <= it <= row_count
 type Position = Int where 1 <= it <= holes_per_row
 
+// With `repeated`, the first of its rows has the number of the second.
+type Numbering = downward | upward | repeated(Row, Row)
+
+data Model {
+  layout: Layout,
+  arrangement: Arrangement,
+  numbering: Numbering,
+  holes: [[Hole; holes_per_row]; row_count],
+  // Whether there's a support between each hole and the next in its row.
+  walls: [[Bool; holes_per_row - 1]; row_count],
+  // The rows from this one down, counting from 0, are below a baffle.
+  baffle: Row,
+}
+
 data Entry { is_plug: Bool, is_in_second_bundle: Bool, row: Row, position: Position }
 
+table LineEnd | text: Str {
+  lf          | "\n"
+  cr_lf       | "\r\n"
+}
+
 fn is_tube(hole: Hole) -> Bool { hole is :sound | :plugged | :inspect }
+
+fn Model.number(self, row: Int) -> Int {
+  match @numbering {
+    :downward => row + 1
+    :upward => row_count - row
+    :repeated(renumbered, number) => if row + 1 == renumbered { number } else { row + 1 }
+  }
+}
 
 fn Model.indent(self, row: Int) -> Int {
   match @layout {
@@ -33,19 +62,33 @@ fn Model.indent(self, row: Int) -> Int {
   }
 }
 
+// `side` is -1 for the hole's left, and 1 for its right.
+fn Model.has_wall(self, row: Int, hole: Int, side: Int) -> Bool {
+  @walls[row].get(min(hole, hole + side)) == true
+}
+
 fn Model.neighbors(self, row: Int, hole: Int) -> List<Hole> {
-  var around: List<(Int, Int)> = [
-    (row, hole - 1),
-    (row, hole + 1),
-    (row - 1, hole),
-    (row + 1, hole),
-  ]
-  if @layout != :in_line {
-    diagonal = if @indent(row) == 1 { hole + 1 } else { hole - 1 }
-    around.extend([(row - 1, diagonal), (row + 1, diagonal)])
+  var around = List<Hole?>()
+  for side in [-1, 1] {
+    if not @has_wall(row, hole, side) { around.push(@holes[row].get(hole + side)) }
   }
 
-  around.filter_map(((r, h)) => (try @holes.get(r)).get(h)).filter(other => is_tube(other))
+  for other_row in [row - 1, row + 1] {
+    if not 0 <= other_row < row_count or max(row, other_row) == @baffle { continue }
+    if @layout == :in_line {
+      around.push(@holes[other_row][hole])
+      continue
+    }
+
+    // Two staggered holes are parted if each has a wall on the side that faces the other.
+    for (side, other) in [(-1, hole + @indent(row) - 1), (1, hole + @indent(row))] {
+      if not (@has_wall(row, hole, side) and @has_wall(other_row, other, -side)) {
+        around.push(@holes[other_row].get(other))
+      }
+    }
+  }
+
+  around.filter_map(other => other).filter(other => is_tube(other))
 }
 
 fn Model.inspect(edit self) {
@@ -63,24 +106,54 @@ fn Model.count(self, kind: Hole) -> Int { @holes.sum(row => row.count(hole => ho
 
 fn total(label: Str, value: Int) -> Text { "[{label}:{"{value}".pad_start(3)}]" }
 
-fn Model.draw(self, name: Str) -> Text {
-  var text = "  +- Bundle {name} inlet --+  +- Bundle {name} outlet -+\n"
-  for row, holes in @holes {
-    inlet = (" ".repeat(@indent(row)) + holes.map(hole => hole.symbol).join(" ")).pad_end(19)
-    outlet = inlet.bytes.reversed().utf8_lossy()
-    text.add("{row + 1} |{inlet}|{row + 1} |{outlet}| ")
-    text.add("{total("row plugged", holes.count(hole => hole == :plugged))} X o ? ±1\n")
+fn Model.draw_row(self, row: Int) -> Text {
+  var text = " ".repeat(@indent(row))
+  for index, hole in @holes[row] {
+    text.add(hole.symbol + if @has_wall(row, index, 1) { "|" } else { " " })
   }
 
-  text.add("  +-------------------+  +-------------------+\n")
-  text
+  text.pad_end(view_width)
+}
+
+// All of a view's lines are equally wide. Its notes look like tubes and numbers.
+fn Model.draw_view(self, name: Str, end: Str) -> List<Text> {
+  margin = " ".repeat(29)
+  var lines: List<Text> = ["  +{"- Bundle {name} {end} ".pad_end(view_width, '-')}+{margin}"]
+  for row, holes in @holes {
+    if row == @baffle { lines.push("  |{"=".repeat(view_width)}|{margin}") }
+    inlet = @draw_row(row)
+    drawing = if end == "inlet" { inlet } else { inlet.bytes.reversed().utf8_lossy() }
+    plugged = total("row plugged", holes.count(hole => hole == :plugged))
+    lines.push("{@number(row)} |{drawing}| {plugged} X o ? ±1  ")
+  }
+
+  lines + ["  +{"-".repeat(view_width)}+{margin}"]
+}
+
+fn side_by_side(left: [Text], right: [Text]) -> List<Text> {
+  List.filled_by(left.size, line => left[line] + right[line])
+}
+
+fn Model.draw(self, name: Str) -> Text {
+  (inlet, outlet) = (@draw_view(name, "inlet"), @draw_view(name, "outlet"))
+  space = List.filled(2, " ".repeat(inlet[0].size))
+  lines = match @arrangement {
+    :right => side_by_side(inlet, outlet)
+    :left => side_by_side(outlet, inlet)
+    :below => inlet + outlet.map(line => "\t{line}")
+    :above => outlet.map(line => "出口 {line}") + inlet
+    :right_and_lower => side_by_side(inlet + space, space + outlet)
+  }
+
+  "{lines.join("\n")}\n"
     + total("{name} sound", @count(:sound) + @count(:inspect))
     + total("{name} inspect", @count(:inspect))
 }
 
-fn draw(models: [Model; 2]) -> Text {
+fn draw(models: [Model; 2], line_end: LineEnd) -> Text {
   plugged = total("plugged", models.sum(model => model.count(:plugged)))
-  "{plugged}\n{models[0].draw("A")}\n{models[1].draw("B")}\n"
+  tubes = total("tubes", models.sum(model => model.holes.sum(row => row.count(is_tube))))
+  "{plugged}{tubes}\n{models[0].draw("A")}\n{models[1].draw("B")}\n".replace("\n", line_end.text)
 }
 
 fn Entry.text(self) -> Text {
@@ -91,33 +164,45 @@ fn Entry.bundle(self) -> Size {
   if @is_in_second_bundle { 1 } else { 0 }
 }
 
-fn Entry.hole(self, models: [Model; 2]) -> Int? {
-  holes = models[@bundle()].holes[@row - 1]
-  List
-    .filled_by(holes_per_row, hole => hole)
-    .filter(hole => is_tube(holes[hole]))
-    .get(@position - 1)
+// The row and the hole that it names. A line with no tubes isn't a row, whatever is beside it.
+fn Entry.hole(self, models: [Model; 2]) -> (Int, Int)? {
+  model = models[@bundle()]
+  rows = List
+    .filled_by(row_count, row => row)
+    .filter(row => model.number(row) == @row and model.holes[row].any(is_tube))
+  [row] = rows else return none
+  tubes =
+    List.filled_by(holes_per_row, hole => hole).filter(hole => is_tube(model.holes[row][hole]))
+  (row, try tubes.get(@position - 1))
 }
 
 fn list_of(entries: [Entry]) -> Text { entries.map(entry => entry.text()).join("") }
 
-test "a run matches the model" (models: [Model; 2], entries: List<Entry>) {
-  var expected = models, accepted = List<Entry>()
-  for entry in entries {
-    is_contradiction = accepted.has(Entry { ..entry, is_plug: not entry.is_plug })
-    if not is_contradiction and entry.hole(models) is some(hole) {
-      expected[entry.bundle()].holes[entry.row - 1][hole] = if entry.is_plug {
-        :plugged
-      } else {
-        :sound
-      }
+// How each message begins, as in "line 3".
+fn refused_lines(map: Str, list: Str) -> List<Text> {
+  _ = mark(map, list) catch Rejection(rejection) {
+    return rejection.messages.map(message => "{message.cut(':').0}")
+  }
 
+  []
+}
+
+test "a run matches the model" (models: [Model; 2], entries: List<Entry>, line_end: LineEnd) {
+  map = draw(models, line_end)
+  var expected = models, accepted = List<Entry>(), refused = List<Text>()
+  for index, entry in entries {
+    is_contradiction = accepted.has(Entry { ..entry, is_plug: not entry.is_plug })
+    if not is_contradiction and entry.hole(models) is some((row, hole)) {
+      expected[entry.bundle()].holes[row][hole] = if entry.is_plug { :plugged } else { :sound }
       accepted.push(entry)
     } else {
-      expect mark(draw(models), list_of(accepted + [entry])) fails Rejection { .. }
+      expect refused_lines(map, list_of(accepted + [entry])) == ["line {accepted.size + 1}"]
+      refused.push("line {index + 1}")
     }
   }
 
+  expect refused_lines(map, list_of(entries)) == refused
+
   for edit model in expected { model.inspect() }
-  expect mark(draw(models), list_of(accepted)).map.utf8_lossy() == draw(expected)
+  expect mark(map, list_of(accepted)).map.utf8_lossy() == draw(expected, line_end)
 }
