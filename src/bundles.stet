@@ -26,6 +26,8 @@ table describe(cell: Cell) -> Str {
 
 // Refuses views that disagree, since nothing says which of them is right.
 fn join(inlet: View, outlet: View) -> Bundle {
+  claim if succeeds { result.name == inlet.bundle }
+
   (height, width) = (inlet.frame.height, inlet.frame.width)
   if outlet.frame.height != height or outlet.frame.width != width {
     fail outlet.frame.corner()
@@ -61,9 +63,19 @@ fn join(inlet: View, outlet: View) -> Bundle {
   bundle
 }
 
+pub spec fn has_distinct_names(bundles: [Bundle]) -> Bool {
+  every later in 0..bundles.size {
+    every earlier in 0..later { bundles[earlier].name != bundles[later].name }
+  }
+}
+
 pub fn read_bundles(page: Page) -> List<Bundle> {
+  claim if succeeds { has_distinct_names(result) }
+
   var views = Map<(Text, End), View>()
   for view in take find_views(page) {
+    invariant every (name, end), known in views { known.bundle == name and known.end == end }
+
     key = (view.bundle, view.end)
     if views.get(key) is some(first) {
       fail view.frame.corner()
@@ -79,6 +91,9 @@ pub fn read_bundles(page: Page) -> List<Bundle> {
 
   var bundles = List<Bundle>()
   for (name, end), view in views {
+    invariant has_distinct_names(bundles)
+    invariant every bundle in bundles { not _rest.has((bundle.name, :inlet)) }
+
     other_end: End = if end == :inlet { :outlet } else { :inlet }
     twin = views.get((name, other_end))
       else fail view.frame.corner().flaw("bundle {name} has no {other_end} view")

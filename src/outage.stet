@@ -1,6 +1,6 @@
 // Reads an outage's list of tubes, and carries it out. Each line is like "plug A 12 7".
-import ./bundles { Bundle }
-import ./tubesheet { Cell, Spot, has_address }
+import ./bundles { Bundle, has_distinct_names }
+import ./tubesheet { Cell, Spot, has_address, is_repeated }
 import ./views { bundle_name }
 
 pub table Action | done: Str {
@@ -50,11 +50,21 @@ fn parse_entry(words: [Str]) -> (Action, Address)? {
   )
 }
 
+// The tube is at this address, in a row whose number no other row of its bundle has.
+pub spec fn Address.names(self, tube: Tube, bundles: [Bundle]) -> Bool {
+  tube.bundle < bundles.size
+    and bundles[tube.bundle].name == @bundle
+    and has_address(bundles[tube.bundle].sheet, tube.spot, @row, @position)
+    and not is_repeated(bundles[tube.bundle].sheet, @row)
+}
+
 fn find_tube(bundles: [Bundle], address: Address) -> Tube {
-  claim if succeeds {
-    result.bundle < bundles.size
-      and bundles[result.bundle].name == address.bundle
-      and has_address(bundles[result.bundle].sheet, result.spot, address.row, address.position)
+  proved require has_distinct_names(bundles)
+
+  // The address names the tube that's found, and no other on the whole map.
+  claim if succeeds { address.names(result, bundles) }
+  claim every tube: Tube {
+    if address.names(tube, bundles) { succeeds and result == tube }
   }
 
   bundle = bundles.find_where(bundle => bundle.name == address.bundle)
@@ -87,6 +97,7 @@ pub spec fn can_carry_out(orders: [Order], bundles: [Bundle]) -> Bool {
 // Returns one order for each tube, however often it's listed. If any line is wrong, it refuses the
 // whole list.
 pub fn read_orders(list: [u8], bundles: [Bundle]) -> List<Order> {
+  proved require has_distinct_names(bundles)
   claim if succeeds { can_carry_out(result, bundles) }
 
   var orders = List<Order>(), messages = List<Text>()

@@ -46,7 +46,7 @@ pub spec fn has_address(sheet: Tubesheet, spot: Spot, row: Int, position: Int) -
     and is_at_position(sheet.lines[spot.y].cells, spot.x, position)
 }
 
-spec fn is_repeated(sheet: Tubesheet, row: Int) -> Bool {
+pub spec fn is_repeated(sheet: Tubesheet, row: Int) -> Bool {
   any y in 0..sheet.lines.size {
     any below in y + 1..sheet.lines.size {
       sheet.lines[y].row == row and sheet.lines[below].row == row
@@ -78,7 +78,8 @@ pub fn Tubesheet.locate(self, row: Int, position: Int) -> Spot {
     }
   }
 
-  // An address is only refused if no tube has it, or if two rows have its number.
+  // An address is refused just when no tube has it, or two rows have its number.
+  claim if is_repeated(self, row) { fails }
   claim if fails and not is_repeated(self, row) {
     every spot: Spot { not has_address(self, spot, row, position) }
   }
