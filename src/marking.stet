@@ -1,7 +1,9 @@
 // One whole run, from the bytes of a map and a list to the bytes of the new map.
 import ./bundles { Bundle, read_bundles }
 import ./inspection { with_inspection_marks }
-import ./outage { Order, Tube, carry_out, read_orders }
+import ./outage {
+  Order, Rejection, Tube, carry_out, is_acceptable, is_listed, orders_for, read_entries,
+}
 import ./page { Page, is_unshifted }
 import ./totals { Total, find_totals }
 
@@ -30,6 +32,20 @@ fn reads_back(map: [u8], expected: [Bundle]) -> Bool {
 pub fn mark(map: [u8], list: [u8]) -> Marking {
   claim if succeeds { reads_back(result.map, result.after) }
   claim if succeeds { is_unshifted(map, result.map) }
+  claim if succeeds { result.before == read_bundles(Page.new(map)) }
+
+  // A list is rejected just when it has a bad line, and otherwise the orders are all that it asks.
+  claim if succeeds { is_acceptable(read_entries(list), result.before) }
+  claim if fails Rejection(_) {
+    not is_acceptable(read_entries(list), read_bundles(Page.new(map)))
+  }
+
+  claim if succeeds {
+    every order: Order {
+      result.orders.has(order)
+        == is_listed(read_entries(list), order.action, order.tube, result.before)
+    }
+  }
 
   // Each listed tube ends up as the list says, and no other tube gains or loses a plug.
   claim if succeeds {
@@ -49,7 +65,7 @@ pub fn mark(map: [u8], list: [u8]) -> Marking {
   var page = Page.new(map)
   before = read_bundles(page)
   totals = find_totals(page, before)
-  orders = read_orders(list, before)
+  orders = orders_for(read_entries(list), before)
 
   var after = copy before
   carry_out(orders, edit after)

@@ -14,6 +14,9 @@ pub Address is Shown {
   fn text(self) -> Text { "{@bundle} {@row} {@position}" }
 }
 
+// What one line of a list says.
+pub type Entry = blank | malformed | request(Action, Address)
+
 // `bundle` is an index into the map's bundles.
 pub data Tube { bundle: Size, spot: Spot }
 
@@ -35,19 +38,60 @@ fn plain_text(list: [u8]) -> Text {
     .replace("\r", "\n")
 }
 
-fn parse_entry(words: [Str]) -> (Action, Address)? {
+fn parse_request(words: [Str]) -> Entry? {
   [verb, bundle, row, position] = words else return none
   action = try Action.all.first_where(
     action => verb.equals_no_case_ascii(action.name) or verb.equals_no_case_ascii(action.done)
   )
-  (
-    action,
-    Address {
-      bundle: try bundle_name(bundle),
-      row: try row.parse_digits(10),
-      position: try position.parse_digits(10),
-    },
-  )
+  :request(action, Address {
+    bundle: try bundle_name(bundle),
+    row: try row.parse_digits(10),
+    position: try position.parse_digits(10),
+  })
+}
+
+spec fn is_word_for(word: [u8], action: Action) -> Bool {
+  match action {
+    :plug => word.equals_no_case_ascii("plug") or word.equals_no_case_ascii("plugged")
+    :restore => word.equals_no_case_ascii("restore") or word.equals_no_case_ascii("restored")
+  }
+}
+
+spec fn is_request(words: [[u8]]) -> Bool {
+  words.size == 4
+    and (is_word_for(words[0], :plug) or is_word_for(words[0], :restore))
+    and words[1].all(byte => byte is 'a'..='z' | 'A'..='Z' | '0'..='9' | '-' | '_' | '.')
+    and words[2].parse_digits(10) is not none
+    and words[3].parse_digits(10) is not none
+}
+
+// A line is only skipped if it has no words, and a request is just what its four words say.
+spec fn is_read_as(line: [u8], entry: Entry) -> Bool {
+  words = line.cut('#').0.word_list()
+  match entry {
+    :blank => words.size == 0
+    :malformed => words.size > 0 and not is_request(words)
+    :request(action, address) => is_request(words)
+      and is_word_for(words[0], action)
+      and address.bundle == words[1].map(byte => byte.upper_ascii())
+      and address.row == value_of_digits(words[2], 10)
+      and address.position == value_of_digits(words[3], 10)
+  }
+}
+
+fn read_entry(line: Str) -> Entry {
+  claim is_read_as(line, result)
+
+  words = line.cut('#').0.words().list()
+  if words.is_empty() { :blank } else { parse_request(words) else :malformed }
+}
+
+// Returns an entry for each line.
+pub fn read_entries(list: [u8]) -> List<Entry> {
+  spec lines = plain_text(list).lines()
+  claim result.size == lines.size and every index, line in lines { is_read_as(line, result[index]) }
+
+  plain_text(list).lines().map(line => read_entry(line))
 }
 
 // The tube is at this address, in a row whose number no other row of its bundle has.
@@ -94,23 +138,68 @@ pub spec fn can_carry_out(orders: [Order], bundles: [Bundle]) -> Bool {
     }
 }
 
+// Each line is blank or names a tube, and no tube is both plugged and restored.
+pub spec fn is_acceptable(entries: [Entry], bundles: [Bundle]) -> Bool {
+  every entry in entries {
+    match entry {
+      :blank => true
+      :malformed => false
+      :request(action, address) => (any tube: Tube { address.names(tube, bundles) })
+        and every other in entries {
+          if other is :request(other_action, other_address) and other_address == address {
+            other_action == action
+          }
+        }
+    }
+  }
+}
+
+// Whether some line asks for this action on this tube.
+pub spec fn is_listed(entries: [Entry], action: Action, tube: Tube, bundles: [Bundle]) -> Bool {
+  any entry in entries {
+    entry is :request(asked, address) and asked == action and address.names(tube, bundles)
+  }
+}
+
 // Returns one order for each tube, however often it's listed. If any line is wrong, it refuses the
 // whole list.
-pub fn read_orders(list: [u8], bundles: [Bundle]) -> List<Order> {
+pub fn orders_for(entries: [Entry], bundles: [Bundle]) -> List<Order> {
   proved require has_distinct_names(bundles)
+  claim succeeds == is_acceptable(entries, bundles)
   claim if succeeds { can_carry_out(result, bundles) }
+
+  // No entry is dropped, swapped or made up.
+  claim if succeeds {
+    every order: Order {
+      result.has(order) == is_listed(entries, order.action, order.tube, bundles)
+    }
+  }
 
   var orders = List<Order>(), messages = List<Text>()
   var first_mentions = Map<Tube, (Action, Int)>()
-  text = plain_text(list)
-  for index, line in text.lines() {
-    invariant every order in orders { first_mentions.has(order.tube) }
+  for index, entry in entries {
+    invariant can_carry_out(orders, bundles)
+    invariant every order in orders {
+      first_mentions.get(order.tube) is some((action, _)) and action == order.action
+    }
+
+    invariant every tube, (action, _) in first_mentions { orders.has(Order { action, tube }) }
+    invariant every order in orders {
+      is_listed(entries[..index], order.action, order.tube, bundles)
+    }
+
+    invariant if messages.is_empty() {
+      every order: Order {
+        if is_listed(entries[..index], order.action, order.tube, bundles) { orders.has(order) }
+      }
+    }
+
+    invariant if messages.is_empty() { is_acceptable(entries[..index], bundles) }
+    invariant if is_acceptable(entries, bundles) { messages.is_empty() }
 
     line_number = index + 1
-    words = line.cut('#').0.words().list()
-    if words.is_empty() { continue }
-
-    (action, address) = parse_entry(words) else {
+    if entry is :blank { continue }
+    :request(action, address) = entry else {
       messages.push(
         "line {line_number}: expected plug or restore, then a bundle, a row and a position"
       )
@@ -120,6 +209,14 @@ pub fn read_orders(list: [u8], bundles: [Bundle]) -> List<Order> {
     tube = find_tube(bundles, address) catch bad_line {
       messages.push("line {line_number}: {bad_line.reason}")
       continue
+    }
+
+    prove every other in entries[..index] {
+      if messages.is_empty()
+          and other is :request(other_action, other_address)
+          and other_address == address {
+        orders.has(Order { action: other_action, tube })
+      }
     }
 
     if first_mentions.get(tube) is some((first_action, first_line)) {

@@ -12,12 +12,12 @@ fn two_bundles() -> List<Bundle> {
 
 fn after(list: [u8]) -> List<Bundle> {
   var bundles = two_bundles()
-  carry_out(read_orders(list, bundles), edit bundles)
+  carry_out(orders_for(read_entries(list), bundles), edit bundles)
   bundles
 }
 
 fn refusals(list: [u8], bundles: [Bundle]) -> List<Text> {
-  _ = read_orders(list, bundles) catch rejection { return rejection.messages }
+  _ = orders_for(read_entries(list), bundles) catch rejection { return rejection.messages }
   []
 }
 
@@ -41,7 +41,7 @@ test "a comment ends with its line, however lines end" {
 }
 
 test "a tube that's listed twice gets one order" {
-  expect read_orders("plug A 1 1\nplug a 1 01", two_bundles()).size == 1
+  expect orders_for(read_entries("plug A 1 1\nplug a 1 01"), two_bundles()).size == 1
 }
 
 test "a tube can't be both plugged and restored" {
