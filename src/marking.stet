@@ -1,6 +1,6 @@
 // One whole run, from the bytes of a map and a list to the bytes of the new map.
 import ./bundles { Bundle, read_bundles }
-import ./inspection { with_inspection_marks }
+import ./inspection { has_right_inspection_marks, with_inspection_marks }
 import ./outage {
   Order, Rejection, Tube, carry_out, is_acceptable, is_listed, orders_for, read_entries,
 }
@@ -60,6 +60,11 @@ pub fn mark(map: [u8], list: [u8]) -> Marking {
         tube.cell(result.after).is_plugged() == tube.cell(result.before).is_plugged()
       }
     }
+  }
+
+  // The inspection marks follow from the plugs as they are after the list, in every bundle.
+  claim if succeeds {
+    every bundle in result.after { has_right_inspection_marks(bundle.sheet) }
   }
 
   var page = Page.new(map)
