@@ -1,7 +1,7 @@
 // Joins each bundle's two end views into one tubesheet, and draws both views from it.
 import ./page { Flaw, Page, Place }
 import ./tubesheet { Cell, Spot, Tubesheet }
-import ./views { End, Frame, View, find_views }
+import ./views { End, Frame, View, find_views, stands_for }
 
 pub data Bundle { name: Text, inlet: Frame, outlet: Frame, sheet: Tubesheet }
 
@@ -16,6 +16,38 @@ pub fn Bundle.place(self, end: End, spot: Spot) -> Place {
   }
 }
 
+// The symbol in the outlet view that's opposite the one at `y` and `x` in the inlet view.
+pub spec fn Bundle.far_symbol(self, page: Page, y: Int, x: Int) -> u8 {
+  @outlet.symbol(page, y, @outlet.width - 1 - x)
+}
+
+// The inlet view shows the sheet, and the outlet view shows its mirror image, apart from any `?`.
+pub spec fn Bundle.is_read_from(self, page: Page) -> Bool {
+  @inlet.shows(page, @sheet)
+    and @outlet.height == @inlet.height
+    and @outlet.width == @inlet.width
+    and every y, line in @sheet.lines {
+      every x, cell in line.cells {
+        if cell is :tube(:sound | :inspect) {
+          @far_symbol(page, y, x) is 'o' | '?'
+        } else {
+          stands_for(@far_symbol(page, y, x), cell)
+        }
+      }
+    }
+}
+
+// The inlet view shows the sheet, and each tube in either view is opposite one with the same mark.
+pub spec fn Bundle.is_shown_on(self, page: Page) -> Bool {
+  @is_read_from(page) and every y in 0..@inlet.height {
+    every x in 0..@inlet.width {
+      near = @inlet.symbol(page, y, x)
+      far = @far_symbol(page, y, x)
+      if near is 'o' | 'X' | '?' or far is 'o' | 'X' | '?' { near == far }
+    }
+  }
+}
+
 // An inspection mark is worked out afresh in each run, so the views needn't agree on it yet.
 table describe(cell: Cell) -> Str {
   :gap            => "a gap"
@@ -26,7 +58,17 @@ table describe(cell: Cell) -> Str {
 
 // Refuses views that disagree, since nothing says which of them is right.
 fn join(inlet: View, outlet: View) -> Bundle {
-  claim if succeeds { result.name == inlet.bundle }
+  claim if succeeds {
+    result.name == inlet.bundle and result.inlet == inlet.frame and result.outlet == outlet.frame
+  }
+
+  claim every page: Page {
+    if succeeds
+        and inlet.frame.shows(page, inlet.drawn)
+        and outlet.frame.shows(page, outlet.drawn) {
+      result.is_read_from(page)
+    }
+  }
 
   (height, width) = (inlet.frame.height, inlet.frame.width)
   if outlet.frame.height != height or outlet.frame.width != width {
@@ -69,12 +111,31 @@ pub spec fn has_distinct_names(bundles: [Bundle]) -> Bool {
   }
 }
 
+spec fn Bundle.has_view(self, view: View) -> Bool {
+  @name == view.bundle and view.frame == if view.end == :inlet { @inlet } else { @outlet }
+}
+
 pub fn read_bundles(page: Page) -> List<Bundle> {
   claim if succeeds { has_distinct_names(result) }
+  claim if succeeds {
+    every bundle in result { bundle.is_read_from(page) }
+  }
+
+  // No view is left out, or taken for the other end.
+  claim if succeeds {
+    every view in find_views(page) {
+      any bundle in result { bundle.has_view(view) }
+    }
+  }
 
   var views = Map<(Text, End), View>()
-  for view in take find_views(page) {
+  for index, view in take find_views(page) {
+    invariant every found in find_views(page)[..index] {
+      views.get((found.bundle, found.end)) == found
+    }
+
     invariant every (name, end), known in views { known.bundle == name and known.end == end }
+    invariant every _, known in views { known.frame.shows(page, known.drawn) }
 
     key = (view.bundle, view.end)
     if views.get(key) is some(first) {
@@ -92,6 +153,13 @@ pub fn read_bundles(page: Page) -> List<Bundle> {
   var bundles = List<Bundle>()
   for (name, end), view in views {
     invariant has_distinct_names(bundles)
+    invariant every (done, _), known in views {
+      if views.has((done, :inlet)) and not _rest.has((done, :inlet)) {
+        any bundle in bundles { bundle.has_view(known) }
+      }
+    }
+
+    invariant every bundle in bundles { bundle.is_read_from(page) }
     invariant every bundle in bundles { not _rest.has((bundle.name, :inlet)) }
 
     other_end: End = if end == :inlet { :outlet } else { :inlet }
@@ -116,6 +184,8 @@ pub fn Bundle.draw(self, edit page: Page) {
 
 // Whether both views show each tube's mark.
 pub fn Bundle.is_drawn_on(self, page: Page) -> Bool {
+  claim if @is_read_from(page) { result == @is_shown_on(page) }
+
   for y, line in @sheet.lines {
     for x, cell in line.cells {
       :tube(mark) = cell else continue

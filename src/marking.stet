@@ -18,6 +18,10 @@ pub data Marking {
 
 // Whether a fresh reading of the map finds these bundles in both views, and only true totals.
 fn reads_back(map: [u8], expected: [Bundle]) -> Bool {
+  claim if result {
+    every bundle in expected { bundle.is_shown_on(Page.new(map)) }
+  }
+
   page = Page.new(map)
   {
     found = read_bundles(page)
@@ -33,6 +37,11 @@ pub fn mark(map: [u8], list: [u8]) -> Marking {
   claim if succeeds { reads_back(result.map, result.after) }
   claim if succeeds { is_unshifted(map, result.map) }
   claim if succeeds { result.before == read_bundles(Page.new(map)) }
+
+  // In the new map, each inlet view shows the tubes as they are now, and its outlet is its mirror.
+  claim if succeeds {
+    every bundle in result.after { bundle.is_shown_on(Page.new(result.map)) }
+  }
 
   // A list is rejected just when it has a bad line, and otherwise the orders are all that it asks.
   claim if succeeds { is_acceptable(read_entries(list), result.before) }

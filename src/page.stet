@@ -76,6 +76,15 @@ pub fn Page.at(self, place: Place) -> u8 {
   }
 }
 
+// `at`, for the sums that claims work out.
+pub spec fn Page.symbol(self, line: Int, column: Int) -> u8 {
+  if 0 <= line < @lines.size and 0 <= column < @lines[line].size {
+    @lines[line][column]
+  } else {
+    ' '
+  }
+}
+
 pub fn Page.type_over(edit self, place: Place, byte: u8) {
   require place.line < @lines.size and place.column < @lines[place.line].size
   require is_plain(byte)

@@ -20,6 +20,31 @@ pub data View { bundle: Text, end: End, frame: Frame, drawn: Tubesheet }
 
 pub fn Frame.corner(self) -> Place { Place { line: @top - 1, column: @left - 1 } }
 
+// The symbol that's `y` lines down and `x` columns across from the frame's top left cell.
+pub spec fn Frame.symbol(self, page: Page, y: Int, x: Int) -> u8 {
+  page.symbol(@top + y, @left + x)
+}
+
+pub spec fn stands_for(symbol: u8, cell: Cell) -> Bool {
+  match cell {
+    :gap => symbol is ' ' | '\t'
+    :support => symbol is '#' | '=' | '|' | '-' | '+' | '/' | '\\'
+    :tube(:sound) => symbol == 'o'
+    :tube(:plugged) => symbol == 'X'
+    :tube(:inspect) => symbol == '?'
+  }
+}
+
+spec fn Frame.shows_line(self, page: Page, y: Int, line: Line) -> Bool {
+  line.cells.size == @width
+    and every x, cell in line.cells { stands_for(@symbol(page, y, x), cell) }
+}
+
+// The sheet has a cell for each symbol in the frame, and nothing else.
+pub spec fn Frame.shows(self, page: Page, sheet: Tubesheet) -> Bool {
+  sheet.lines.size == @height and every y, line in sheet.lines { @shows_line(page, y, line) }
+}
+
 // Returns the name in capitals, since "a" and "A" are the same bundle.
 pub fn bundle_name(word: [u8]) -> Text? {
   if not word.all(byte => byte.is_letter() or byte.is_digit() or byte is '-' | '_' | '.') {
@@ -73,6 +98,8 @@ fn trace_frame(page: Page, corner: Place, right: Size) -> Frame {
 }
 
 fn cell_for(symbol: u8) -> Cell? {
+  claim every cell: Cell { (result == cell) == stands_for(symbol, cell) }
+
   if is_blank(symbol) { return :gap }
   if support_symbols.has(symbol) { return :support }
   :tube(try Mark.all.first_where(mark => mark.symbol == symbol))
@@ -92,6 +119,8 @@ fn row_number(page: Page, side: Place) -> Int? {
 }
 
 fn read_line(page: Page, frame: Frame, line: Size) -> Line {
+  claim if succeeds { frame.shows_line(page, line - frame.top, result) }
+
   var cells = List<Cell>()
   for column in frame.left..frame.left + frame.width {
     place = Place { line, column }
@@ -138,6 +167,10 @@ fn refuse_stray_rows(page: Page, views: [View]) {
 
 // Returns them in reading order.
 pub fn find_views(page: Page) -> List<View> {
+  claim if succeeds {
+    every view in result { view.frame.shows(page, view.drawn) }
+  }
+
   var views = List<View>()
   for line, columns in page.lines {
     var previous_plus: Size? = none
