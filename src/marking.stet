@@ -16,10 +16,22 @@ pub data Marking {
   totals: List<Total>,
 }
 
+spec fn has_true_totals(page: Page, bundles: [Bundle], totals: [Total]) -> Bool {
+  every total in totals {
+    total.is_read_from(page)
+      and total.printed is some(number)
+      and number == total.marks_drawn(page, bundles)
+  }
+}
+
 // Whether a fresh reading of the map finds these bundles in both views, and only true totals.
 fn reads_back(map: [u8], expected: [Bundle]) -> Bool {
   claim if result {
     every bundle in expected { bundle.is_shown_on(Page.new(map)) }
+  }
+
+  claim if result {
+    has_true_totals(Page.new(map), expected, find_totals(Page.new(map), expected))
   }
 
   page = Page.new(map)
@@ -41,6 +53,15 @@ pub fn mark(map: [u8], list: [u8]) -> Marking {
   // In the new map, each inlet view shows the tubes as they are now, and its outlet is its mirror.
   claim if succeeds {
     every bundle in result.after { bundle.is_shown_on(Page.new(result.map)) }
+  }
+
+  // Each total in the new map equals the marks that are drawn there.
+  claim if succeeds {
+    has_true_totals(
+      Page.new(result.map),
+      result.after,
+      find_totals(Page.new(result.map), result.after),
+    )
   }
 
   // A list is rejected just when it has a bad line, and otherwise the orders are all that it asks.

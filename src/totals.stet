@@ -52,6 +52,16 @@ fn read_scope(words: [[u8]], bundles: [Bundle], place: Place) -> Scope {
 // `inside` is the text between the bracket at `place` and the one that closes it. Returns none if
 // that's a note. What looks like half a total is refused, or a typo would leave it stale for ever.
 fn read_total(inside: [u8], place: Place, bundles: [Bundle]) -> Total? {
+  claim if succeeds and result is some(total) {
+    field_start = total.start.column - place.column - 1
+    total.start.line == place.line
+      and 1 <= field_start
+      and field_start + total.width == inside.size
+      and inside[field_start - 1] == ':'
+      and (every x in field_start..inside.size { inside[x] is ' ' | '0'..='9' })
+      and total.printed == inside[field_start..].trim().parse_digits(10)
+  }
+
   (label, some(field)) = inside.cut(':') else return none
   words = label.words().list()
   last_word = try words.last()
@@ -75,11 +85,26 @@ fn read_total(inside: [u8], place: Place, bundles: [Bundle]) -> Total? {
   }
 }
 
+// Its columns are between : and ], and hold only spaces and the digits of what's printed.
+pub spec fn Total.is_read_from(self, page: Page) -> Bool {
+  Place { line, column } = @start
+  page.symbol(line, column - 1) == ':'
+    and page.symbol(line, column + @width) == ']'
+    and (every x in column..column + @width { page.symbol(line, x) is ' ' | '0'..='9' })
+    and @printed == page.lines[line][column..column + @width].trim().parse_digits(10)
+}
+
 pub fn find_totals(page: Page, bundles: [Bundle]) -> List<Total> {
+  claim if succeeds {
+    every total in result { total.is_read_from(page) }
+  }
+
   var totals = List<Total>()
   for line, columns in page.lines {
     var opening: Size? = none
     for column, byte in columns {
+      invariant if opening is some(start) { start < column and columns[start] == '[' }
+
       if byte == '[' { opening = column }
       if byte == ']'
           and opening.take() is some(start)
@@ -93,7 +118,22 @@ pub fn find_totals(page: Page, bundles: [Bundle]) -> List<Total> {
   totals
 }
 
+// How many of the symbols that it counts are on the page, in the inlet views.
+pub spec fn Total.marks_drawn(self, page: Page, bundles: [Bundle]) -> Int? {
+  match @scope {
+    :condenser => bundles.sum(bundle => bundle.inlet.marks(page, @measure))
+    :bundle(index) => (try bundles.get(index)).inlet.marks(page, @measure)
+    :row(index, y) => (try bundles.get(index)).inlet.marks_in_line(page, y, @measure)
+  }
+}
+
 pub fn Total.value(self, bundles: [Bundle]) -> Int {
+  claim every page: Page {
+    if every bundle in bundles { bundle.inlet.shows(page, bundle.sheet) } {
+      result == @marks_drawn(page, bundles)
+    }
+  }
+
   match @scope {
     :condenser => bundles.sum(bundle => bundle.sheet.count(@measure))
     :bundle(index) => bundles[index].sheet.count(@measure)

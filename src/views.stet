@@ -5,7 +5,7 @@
 //     2 |  o o o o#o o o   |
 //       +------------------+
 import ./page { Page, Place, is_blank }
-import ./tubesheet { Cell, Line, Mark, Tubesheet }
+import ./tubesheet { Cell, Line, Mark, Measure, Tubesheet }
 
 const support_symbols = ascii_set(`#=|-+/\`)
 const title_padding = ascii_set("- ")
@@ -43,6 +43,43 @@ spec fn Frame.shows_line(self, page: Page, y: Int, line: Line) -> Bool {
 // The sheet has a cell for each symbol in the frame, and nothing else.
 pub spec fn Frame.shows(self, page: Page, sheet: Tubesheet) -> Bool {
   sheet.lines.size == @height and every y, line in sheet.lines { @shows_line(page, y, line) }
+}
+
+spec fn is_counted(symbol: u8, measure: Measure) -> Bool {
+  match measure {
+    :tubes => symbol is 'o' | 'X' | '?'
+    :plugged => symbol == 'X'
+    :sound => symbol is 'o' | '?'
+    :inspect => symbol == '?'
+  }
+}
+
+pub spec fn Frame.marks_in_line(self, page: Page, y: Int, measure: Measure) -> Int {
+  range_list(0, @width).count(x => is_counted(@symbol(page, y, x), measure))
+}
+
+pub spec fn Frame.marks(self, page: Page, measure: Measure) -> Int {
+  range_list(0, @height).sum(y => @marks_in_line(page, y, measure))
+}
+
+pub proof fn line_counts_its_marks(frame: Frame, page: Page, y: Int, line: Line, measure: Measure) {
+  require frame.shows_line(page, y, line)
+
+  about frame.shows_line(page, y, line), frame.marks_in_line(page, y, measure)
+  claim line.count(measure) == frame.marks_in_line(page, y, measure)
+}
+
+pub proof fn sheet_counts_its_marks(frame: Frame, page: Page, sheet: Tubesheet, measure: Measure) {
+  require frame.shows(page, sheet)
+
+  about frame.shows(page, sheet), frame.marks(page, measure)
+  claim sheet.count(measure) == frame.marks(page, measure)
+
+  prove every y, line in sheet.lines {
+    line.count(measure) == frame.marks_in_line(page, y, measure)
+  } by {
+    line_counts_its_marks(frame, page, y, line, measure)
+  }
 }
 
 // Returns the name in capitals, since "a" and "A" are the same bundle.
