@@ -18,8 +18,17 @@ pub type Total {
   pub readonly printed: Int?,
 }
 
+// It's a row that's drawn on this line of the page, in one of its bundle's views.
+spec fn Scope.is_row_on(self, line: Int, bundles: [Bundle]) -> Bool {
+  self is :row(index, y)
+    and bundles.get(index) is some(bundle)
+    and any frame in [bundle.inlet, bundle.outlet] { y < frame.height and frame.top + y == line }
+}
+
 // A row's total belongs to the nearest view to its left, or if there's none, to its right.
 fn row_beside(bundles: [Bundle], place: Place) -> Scope? {
+  claim if result is some(scope) { scope.is_row_on(place.line, bundles) }
+
   var candidates = List<(Bool, Int, Scope)>()
   for index, bundle in bundles {
     for frame in [bundle.inlet, bundle.outlet] {
@@ -35,6 +44,18 @@ fn row_beside(bundles: [Bundle], place: Place) -> Scope? {
 
 // `words` are those of the label that come before its measure.
 fn read_scope(words: [[u8]], bundles: [Bundle], place: Place) -> Scope {
+  claim if succeeds {
+    match result {
+      :condenser => words.size == 0
+      :bundle(index) => words.size == 1
+        and index < bundles.size
+        and bundles[index].name == words[0].map(byte => byte.upper_ascii())
+      :row(_, _) => words.size == 1
+        and words[0].equals_no_case_ascii("row")
+        and result.is_row_on(place.line, bundles)
+    }
+  }
+
   if words.is_empty() { return :condenser }
   if words is [word] and word.equals_no_case_ascii("row") {
     return row_beside(bundles, place) else fail place.flaw("this total isn't beside a row")
@@ -49,9 +70,22 @@ fn read_scope(words: [[u8]], bundles: [Bundle], place: Place) -> Scope {
   fail place.flaw("a total's label can only begin with \"row\" or with a bundle on the map")
 }
 
+// A label, a colon and a number.
+spec fn looks_like_a_total(inside: [u8]) -> Bool {
+  inside.cut(':') is (label, some(field))
+    and label.word_list().size > 0
+    and field.trim().parse_digits(10) is not none
+}
+
 // `inside` is the text between the bracket at `place` and the one that closes it. Returns none if
 // that's a note. What looks like half a total is refused, or a typo would leave it stale for ever.
 fn read_total(inside: [u8], place: Place, bundles: [Bundle]) -> Total? {
+  claim if succeeds and looks_like_a_total(inside) { result is not none }
+  claim if succeeds and result is some(total) {
+    inside.cut(':').0.word_list().last() is some(word)
+      and word.equals_no_case_ascii(total.measure.name)
+  }
+
   claim if succeeds and result is some(total) {
     field_start = total.start.column - place.column - 1
     total.start.line == place.line
@@ -94,16 +128,57 @@ pub spec fn Total.is_read_from(self, page: Page) -> Bool {
     and @printed == page.lines[line][column..column + @width].trim().parse_digits(10)
 }
 
+// `open` and `close` are a pair of brackets around something like "plugged: 12".
+spec fn has_total_between(columns: [u8], open: Int, close: Int) -> Bool {
+  0 <= open < close < columns.size
+    and columns[open] == '['
+    and columns[close] == ']'
+    and (every x in open + 1..close { columns[x] is not '[' | ']' })
+    and looks_like_a_total(columns[open + 1..close])
+}
+
+// Each such pair that closes on this line, before the column `end`, is among the totals.
+spec fn misses_none(totals: [Total], line: Int, columns: [u8], end: Int) -> Bool {
+  every close in 0..end {
+    every open in 0..close {
+      if has_total_between(columns, open, close) {
+        any total in totals {
+          total.start.line == line and total.start.column + total.width == close
+        }
+      }
+    }
+  }
+}
+
 pub fn find_totals(page: Page, bundles: [Bundle]) -> List<Total> {
+  claim if succeeds {
+    every line, columns in page.lines { misses_none(result, line, columns, columns.size) }
+  }
+
   claim if succeeds {
     every total in result { total.is_read_from(page) }
   }
 
   var totals = List<Total>()
   for line, columns in page.lines {
+    invariant every done in 0..line {
+      misses_none(totals, done, page.lines[done], page.lines[done].size)
+    }
+
     var opening: Size? = none
     for column, byte in columns {
       invariant if opening is some(start) { start < column and columns[start] == '[' }
+      invariant every open in 0..column {
+        if columns[open] == '[' and every x in open + 1..column { columns[x] is not '[' | ']' } {
+          opening == open
+        }
+      }
+
+      invariant every done in 0..line {
+        misses_none(totals, done, page.lines[done], page.lines[done].size)
+      }
+
+      invariant misses_none(totals, line, columns, column)
 
       if byte == '[' { opening = column }
       if byte == ']'
