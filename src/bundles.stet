@@ -171,10 +171,50 @@ pub fn read_bundles(page: Page) -> List<Bundle> {
   bundles
 }
 
+// The byte at `offset` is where one of the two views draws a tube.
+pub spec fn Bundle.has_tube_at(self, page: Page, offset: Int) -> Bool {
+  any spot: Spot {
+    @sheet.at(spot) is :tube(_)
+      and (page.offset(@inlet.top + spot.y, @inlet.left + spot.x) == offset
+        or page.offset(@outlet.top + spot.y, @outlet.left + @outlet.width - 1 - spot.x) == offset)
+  }
+}
+
+pub spec fn Bundle.has_tubes_of(self, other: Bundle) -> Bool {
+  @inlet == other.inlet and @outlet == other.outlet and every spot: Spot {
+    (@sheet.at(spot) is :tube(_)) == (other.sheet.at(spot) is :tube(_))
+  }
+}
+
+pub proof fn tubes_are_marks(before: Bundle, after: Bundle, first: Page, page: Page) {
+  require first.is_in_step()
+    and before.is_read_from(first)
+    and after.has_tubes_of(before)
+    and page.has_layout_of(first)
+  claim every offset, byte in first.bytes {
+    if after.has_tube_at(page, offset) {
+      before.has_tube_at(first, offset) and byte is 'o' | 'X' | '?'
+    }
+  }
+}
+
+spec fn Bundle.changes_only_its_tubes(self, before: Page, after: Page) -> Bool {
+  after.has_layout_of(before) and every offset, byte in after.bytes {
+    byte == before.bytes[offset] or (byte is 'o' | 'X' | '?' and @has_tube_at(before, offset))
+  }
+}
+
 // Types each tube's mark into both views.
 pub fn Bundle.draw(self, edit page: Page) {
+  claim @changes_only_its_tubes(old page, page)
+
   for y, line in @sheet.lines {
+    invariant @changes_only_its_tubes(old page, page)
+
     for x, cell in line.cells {
+      invariant @changes_only_its_tubes(old page, page)
+
+      prove @sheet.at(Spot { y, x }) == cell
       :tube(mark) = cell else continue
       page.type_over(@place(:inlet, Spot { y, x }), mark.symbol)
       page.type_over(@place(:outlet, Spot { y, x }), mark.symbol)

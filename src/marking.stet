@@ -1,11 +1,11 @@
 // One whole run, from the bytes of a map and a list to the bytes of the new map.
-import ./bundles { Bundle, read_bundles }
+import ./bundles { Bundle, read_bundles, tubes_are_marks }
 import ./inspection { has_right_inspection_marks, with_inspection_marks }
 import ./outage {
   Order, Rejection, Tube, carry_out, is_acceptable, is_listed, orders_for, read_entries,
 }
 import ./page { Page, is_unshifted }
-import ./totals { Total, find_totals }
+import ./totals { Total, columns_are_digits, find_totals }
 
 pub data Marking {
   map: List<u8>,
@@ -21,6 +21,21 @@ spec fn has_true_totals(page: Page, bundles: [Bundle], totals: [Total]) -> Bool 
     total.is_read_from(page)
       and total.printed is some(number)
       and number == total.marks_drawn(page, bundles)
+  }
+}
+
+// Each byte of the page is kept, unless it's a tube that's still a tube, or a digit or a space in a
+// total that's still one.
+spec fn keeps_notes(page: Page, bundles: [Bundle], totals: [Total], new_map: [u8]) -> Bool {
+  new_map.size == page.bytes.size and every offset, byte in new_map {
+    was = page.bytes[offset]
+    byte == was
+      or (was is 'o' | 'X' | '?'
+        and byte is 'o' | 'X' | '?'
+        and any bundle in bundles { bundle.has_tube_at(page, offset) })
+      or (was is ' ' | '0'..='9'
+        and byte is ' ' | '0'..='9'
+        and any total in totals { total.has_column_at(page, offset) })
   }
 }
 
@@ -49,6 +64,10 @@ pub fn mark(map: [u8], list: [u8]) -> Marking {
   claim if succeeds { reads_back(result.map, result.after) }
   claim if succeeds { is_unshifted(map, result.map) }
   claim if succeeds { result.before == read_bundles(Page.new(map)) }
+  claim if succeeds { result.totals == find_totals(Page.new(map), result.before) }
+  claim if succeeds {
+    keeps_notes(Page.new(map), result.before, result.totals, result.map)
+  }
 
   // In the new map, each inlet view shows the tubes as they are now, and its outlet is its mirror.
   claim if succeeds {
@@ -104,12 +123,22 @@ pub fn mark(map: [u8], list: [u8]) -> Marking {
 
   var after = copy before
   carry_out(orders, edit after)
-  for edit bundle in after {
-    bundle.sheet = with_inspection_marks(bundle.sheet)
+  for edit bundle in after { bundle.sheet = with_inspection_marks(bundle.sheet) }
+  spec first = page
+  prove every index, bundle in after { bundle.has_tubes_of(before[index]) }
+  for index, bundle in after {
+    invariant page.has_layout_of(first) and keeps_notes(first, before, totals, page.bytes)
+
+    proof tubes_are_marks(before[index], bundle, first, page)
     bundle.draw(edit page)
   }
 
-  for total in totals { total.draw(after, edit page) }
+  for total in totals {
+    invariant page.has_layout_of(first) and keeps_notes(first, before, totals, page.bytes)
+
+    proof columns_are_digits(total, first, page)
+    total.draw(after, edit page)
+  }
 
   if not reads_back(page.bytes, after) { panic("the new map doesn't read back as it was drawn") }
   Marking { map: page.bytes, before, after, orders, totals }

@@ -46,11 +46,34 @@ fn measure(bytes: [u8], offset: Size, column: Size) -> (Size, Size) {
   (size, unicode.char_width(character))
 }
 
+// Where the character in this line and column starts in `bytes`.
+pub spec fn Page.offset(self, line: Int, column: Int) -> Size? {
+  (try @offsets.get(line)).get(column)
+}
+
+// Each plain character in the lines is the byte at its offset.
+spec fn are_in_step(bytes: [u8], lines: [List<u8>], offsets: [List<Size>]) -> Bool {
+  lines.size == offsets.size and every line, columns in lines {
+    columns.size == offsets[line].size and every column, byte in columns {
+      if 32 <= byte <= 126 { bytes.get(offsets[line][column]) == byte }
+    }
+  }
+}
+
+pub spec fn Page.is_in_step(self) -> Bool { are_in_step(@bytes, @lines, @offsets) }
+
+pub spec fn Page.has_layout_of(self, other: Page) -> Bool {
+  @offsets == other.offsets and @bytes.size == other.bytes.size
+}
+
 pub fn Page.new(bytes: [u8]) -> Page {
-  claim result.original == bytes
+  claim result.original == bytes and result.bytes == bytes
+  claim result.is_in_step()
 
   var lines: List<List<u8>> = [[]], offsets: List<List<Size>> = [[]], offset = 0
   while offset < bytes.size {
+    invariant are_in_step(bytes, lines, offsets)
+
     byte = bytes[offset]
     line = lines.size - 1
     (size, width) = measure(bytes, offset, lines[line].size)
@@ -88,6 +111,11 @@ pub spec fn Page.symbol(self, line: Int, column: Int) -> u8 {
 pub fn Page.type_over(edit self, place: Place, byte: u8) {
   require place.line < @lines.size and place.column < @lines[place.line].size
   require is_plain(byte)
+  claim @has_layout_of(old self)
+  claim every offset in 0..@bytes.size {
+    @bytes[offset]
+      == if @offset(place.line, place.column) == offset { byte } else { (old @bytes)[offset] }
+  }
 
   offset = @offsets[place.line][place.column]
   if not is_plain(@bytes[offset]) { panic("only a plain character can be typed over") }

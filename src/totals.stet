@@ -216,8 +216,34 @@ pub fn Total.value(self, bundles: [Bundle]) -> Int {
   }
 }
 
+// The byte at `offset` is between its colon and its closing bracket.
+pub spec fn Total.has_column_at(self, page: Page, offset: Int) -> Bool {
+  any place: Place {
+    place.line == @start.line
+      and @start.column <= place.column < @start.column + @width
+      and page.offset(place.line, place.column) == offset
+  }
+}
+
+pub proof fn columns_are_digits(total: Total, first: Page, page: Page) {
+  require first.is_in_step() and total.is_read_from(first) and page.has_layout_of(first)
+  claim every offset, byte in first.bytes {
+    if total.has_column_at(page, offset) {
+      total.has_column_at(first, offset) and byte is ' ' | '0'..='9'
+    }
+  }
+}
+
+spec fn Total.changes_only_its_digits(self, before: Page, after: Page) -> Bool {
+  after.has_layout_of(before) and every offset, byte in after.bytes {
+    byte == before.bytes[offset] or (byte is ' ' | '0'..='9' and @has_column_at(before, offset))
+  }
+}
+
 // A total that's already right is left as it was typed. Any other is aligned to the right.
 pub fn Total.draw(self, bundles: [Bundle], edit page: Page) {
+  claim @changes_only_its_digits(old page, page)
+
   value = @value(bundles)
   if @printed == value { return }
 
@@ -227,6 +253,14 @@ pub fn Total.draw(self, bundles: [Bundle], edit page: Page) {
   }
 
   for index, byte in digits.pad_start(@width).bytes {
-    page.type_over(Place { line: @start.line, column: @start.column + index }, byte)
+    invariant @changes_only_its_digits(old page, page)
+
+    place = Place { line: @start.line, column: @start.column + index }
+    prove index < @width
+    prove if (old page).offset(place.line, place.column) is some(offset) {
+      @has_column_at(old page, offset)
+    }
+
+    page.type_over(place, byte)
   }
 }
