@@ -24,18 +24,33 @@ data MarkOptions {
 Command is cli.Cli
 MarkOptions is cli.Cli { dry_run as "-n --dry-run" }
 
+// A run writes at most once, and only in `update_map`, which replaces the whole map or none of it.
+claim never uses files except [files.read, io.update]
+claim never uses io.update except [update_map]
+claim before io.update(_, _, _, _) { not io.update called }
+
 data Outcome { report: Text, is_changed: Bool }
 
 // Returns the new map too.
 fn work_out(map: [u8], list: [u8]) -> (List<u8>, Outcome) {
+  claim if succeeds {
+    result.0 == mark(map, list).map and result.1.is_changed == (result.0 != map)
+  }
+
   marking = mark(map, list)
   (marking.map, Outcome { report: report(marking), is_changed: marking.map != map })
 }
 
 // Runs on the same map take turns, so that neither loses the other's marks.
 fn update_map(path: Path, list: [u8]) -> Outcome {
+  claim before io.update(saved, _, _, _) { saved == path }
+  claim if succeeds { io.update returned _ }
+
   var outcome: Outcome? = none
   io.update(path, contents => {
+    // What's saved is what `mark` makes of the file and the whole list.
+    claim if succeeds { contents is some(map) and result == mark(map, list).map }
+
     (new_map, latest) = work_out(contents else fail io.error(path, :missing), list)
     outcome = latest
     new_map
@@ -55,6 +70,9 @@ fn finish(outcome: Outcome, verdict: Str, exit_code: u8) -> u8 {
 
 fn run_mark(map: Path, list: [u8], is_dry_run: Bool) -> u8 {
   claim if is_dry_run { io.update never called }
+  claim if succeeds and not is_dry_run {
+    any update_map(path, entries) returned _ { path == map and entries == list }
+  }
 
   outcome = if is_dry_run { work_out(io.read(map), list).1 } else { update_map(map, list) }
   if not outcome.is_changed { return finish(outcome, "The map is up to date.", 0) }
@@ -80,6 +98,18 @@ fn refuse(input: Str, messages: [Text]) -> u8 {
 }
 
 fn run(command: Command) -> u8 {
+  claim if command is :mark(_, _, options) and options.dry_run { io.update never called }
+  claim if command is :mark(_, _, options) and succeeds and not options.dry_run {
+    io.update returned _
+  }
+
+  claim if command is :check(_) { io.update never called }
+  claim before run_mark(_, entries, _) {
+    if command is :mark(_, some(_), _) {
+      any io.Reader.read_all(_, _) returned whole { entries == whole }
+    }
+  }
+
   match command {
     :mark(map, list, options) => {
       entries = if list is some(file) { io.reader_or_stdin(file.path()).read_all() } else { [] }

@@ -36,11 +36,12 @@ test "stale totals and inspection marks are mended, even with an empty list" {
   expect marked(slipped_map(), "") == small_map_marked
 }
 
-test "the last check notices a wrong mark or total" {
+test "the last check notices a wrong mark or total, or views that disagree" {
   after = mark(small_map, small_list).after
   expect reads_back(small_map_marked, after)
   expect not reads_back(small_map, after)
   expect not reads_back(slipped_map(), after)
+  expect not reads_back(small_map_marked.replace("# ? X X |", "# ? X o |"), after)
 }
 
 test "a total that outgrows its brackets refuses the run" {
