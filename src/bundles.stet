@@ -212,9 +212,6 @@ pub fn Bundle.draw(self, edit page: Page) {
     invariant @changes_only_its_tubes(old page, page)
 
     for x, cell in line.cells {
-      invariant @changes_only_its_tubes(old page, page)
-
-      prove @sheet.at(Spot { y, x }) == cell
       :tube(mark) = cell else continue
       page.type_over(@place(:inlet, Spot { y, x }), mark.symbol)
       page.type_over(@place(:outlet, Spot { y, x }), mark.symbol)

@@ -112,9 +112,6 @@ fn is_surrounded(sheet: Tubesheet, spot: Spot) -> Bool {
   }
 
   around = neighbors(sheet, spot)
-  prove if sheet.at(spot) is :tube(_) {
-    every other in spots_around(spot) { other != spot and is_within_one_pitch(spot, other) }
-  }
 
   prove if sheet.at(spot) is :tube(_) {
     spots_around(spot).sum(other => weight(sheet, spot, other))
@@ -153,12 +150,9 @@ proof fn inspection_marks_surround_nothing(a: Tubesheet, b: Tubesheet, spot: Spo
   require differ_only_in_inspection_marks(a, b)
   claim has_mostly_plugged_neighbors(a, spot) == has_mostly_plugged_neighbors(b, spot)
 
-  prove every other: Spot { (a.at(other) is :support) == (b.at(other) is :support) }
   prove every other: Spot {
     has_support_between(a, spot, other) == has_support_between(b, spot, other)
   }
-
-  prove every other: Spot { weight(a, spot, other) == weight(b, spot, other) }
 }
 
 // Also clears the mark from each tube that's no longer surrounded.

@@ -124,9 +124,11 @@ pub fn mark(map: [u8], list: [u8]) -> Marking {
   var after = copy before
   carry_out(orders, edit after)
   for edit bundle in after { bundle.sheet = with_inspection_marks(bundle.sheet) }
+
   spec first = page
   prove every index, bundle in after { bundle.has_tubes_of(before[index]) }
   for index, bundle in after {
+    // Each stroke lands on a tube or in a total, as they were first read.
     invariant page.has_layout_of(first) and keeps_notes(first, before, totals, page.bytes)
 
     proof tubes_are_marks(before[index], bundle, first, page)
@@ -134,8 +136,6 @@ pub fn mark(map: [u8], list: [u8]) -> Marking {
   }
 
   for total in totals {
-    invariant page.has_layout_of(first) and keeps_notes(first, before, totals, page.bytes)
-
     proof columns_are_digits(total, first, page)
     total.draw(after, edit page)
   }

@@ -178,7 +178,6 @@ pub fn orders_for(entries: [Entry], bundles: [Bundle]) -> List<Order> {
   var orders = List<Order>(), messages = List<Text>()
   var first_mentions = Map<Tube, (Action, Int)>()
   for index, entry in entries {
-    invariant can_carry_out(orders, bundles)
     invariant every order in orders {
       first_mentions.get(order.tube) is some((action, _)) and action == order.action
     }

@@ -72,8 +72,6 @@ pub fn Page.new(bytes: [u8]) -> Page {
 
   var lines: List<List<u8>> = [[]], offsets: List<List<Size>> = [[]], offset = 0
   while offset < bytes.size {
-    invariant are_in_step(bytes, lines, offsets)
-
     byte = bytes[offset]
     line = lines.size - 1
     (size, width) = measure(bytes, offset, lines[line].size)

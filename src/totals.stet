@@ -161,13 +161,8 @@ pub fn find_totals(page: Page, bundles: [Bundle]) -> List<Total> {
 
   var totals = List<Total>()
   for line, columns in page.lines {
-    invariant every done in 0..line {
-      misses_none(totals, done, page.lines[done], page.lines[done].size)
-    }
-
     var opening: Size? = none
     for column, byte in columns {
-      invariant if opening is some(start) { start < column and columns[start] == '[' }
       invariant every open in 0..column {
         if columns[open] == '[' and every x in open + 1..column { columns[x] is not '[' | ']' } {
           opening == open
@@ -177,8 +172,6 @@ pub fn find_totals(page: Page, bundles: [Bundle]) -> List<Total> {
       invariant every done in 0..line {
         misses_none(totals, done, page.lines[done], page.lines[done].size)
       }
-
-      invariant misses_none(totals, line, columns, column)
 
       if byte == '[' { opening = column }
       if byte == ']'
@@ -253,8 +246,6 @@ pub fn Total.draw(self, bundles: [Bundle], edit page: Page) {
   }
 
   for index, byte in digits.pad_start(@width).bytes {
-    invariant @changes_only_its_digits(old page, page)
-
     place = Place { line: @start.line, column: @start.column + index }
     prove index < @width
     prove if (old page).offset(place.line, place.column) is some(offset) {

@@ -74,12 +74,6 @@ pub proof fn sheet_counts_its_marks(frame: Frame, page: Page, sheet: Tubesheet, 
 
   about frame.shows(page, sheet), frame.marks(page, measure)
   claim sheet.count(measure) == frame.marks(page, measure)
-
-  prove every y, line in sheet.lines {
-    line.count(measure) == frame.marks_in_line(page, y, measure)
-  } by {
-    line_counts_its_marks(frame, page, y, line, measure)
-  }
 }
 
 // Returns the name in capitals, since "a" and "A" are the same bundle.
