@@ -33,6 +33,8 @@ test "views that aren't mirror images are refused" {
     == "line 2, column 13: the inlet view has a gap, but the outlet view has a sound tube at line 2, column 38"
   expect flaw_in(two_views.replace("|  2 |", "|  3 |"))
     == "line 3, column 28: row 3 is row 2 in the inlet view"
+  expect flaw_in(two_views.replace("|  2 |", "|  1 |"))
+    == "line 3, column 28: row 1 is row 2 in the inlet view"
 }
 
 test "the views may differ in an inspection mark, or in how a support is drawn" {

@@ -40,6 +40,16 @@ test "a comment ends with its line, however lines end" {
   expect refusals(list + "plug C 1 1", two_bundles()) == ["line 4: C 1 1: the map has no bundle C"]
 }
 
+test "no byte but # hides the entry that follows it" {
+  byte = u8(each(0..256))
+  entries = read_entries(concat(["plug A 1 1 ", [byte], "plug A 1 2"]))
+  expect entries == match byte {
+    '#' => read_entries("plug A 1 1")
+    '\n' | '\r' => read_entries("plug A 1 1") + read_entries("plug A 1 2")
+    else => [:malformed]
+  }
+}
+
 test "a tube that's listed twice gets one order" {
   expect orders_for(read_entries("plug A 1 1\nplug a 1 01"), two_bundles()).size == 1
 }

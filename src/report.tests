@@ -28,6 +28,25 @@ test "each listed tube, inspection mark and changed total has a line" {
       """
 }
 
+test "each bundle is reported from its own drawing" {
+  map = """
+      +- Bundle A inlet --+    +- Bundle A outlet -+
+    1 |? X                |  1 |                X ?|
+      +-------------------+    +-------------------+
+      +- Bundle B inlet --+    +- Bundle B outlet -+
+    8 |o o o o            |  8 |            o o o o|
+      +-------------------+    +-------------------+
+    """
+  expect report(mark(map, "plug B 8 2")) == """
+    plugged           B 8 2  line 5, column 6
+    still to inspect  A 1 1  line 2, column 4
+    inspect           B 8 1  line 5, column 4
+    Bundle A: 2 tubes, 1 plugged, 1 to inspect
+    Bundle B: 4 tubes, 1 plugged, 1 to inspect
+
+    """
+}
+
 test "a mark that's cleared is reported" {
   expect report(mark(small_map_marked, "restore A 1 2")).contains("no longer to inspect  A 1 3")
 }

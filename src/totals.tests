@@ -53,6 +53,13 @@ test "a row's total belongs to the view on its left, or else to the one on its r
     == with_margins("[row tubes:4]", "[row tubes:4]", "[row tubes:2]")
 }
 
+test "a row's total means that row, even if a bundle is named ROW" {
+  map = with_margins("[row tubes: ]", "(the middle.)", "")
+    .replace("- Bundle B inlet --", "- Bundle ROW inlet ")
+    .replace("- Bundle B outlet -", "- Bundle ROW outlet")
+  expect refreshed(map) == map.replace("[row tubes: ]", "[row tubes:4]")
+}
+
 test "a total that can't be worked out is refused" {
   expect with_foot("[row plugged: 1]") == "line 7, column 1: this total isn't beside a row"
   expect with_foot("[{each("C", "A B", "last year")} plugged: 1]")

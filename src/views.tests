@@ -52,6 +52,25 @@ test "numbered rows of tubes under another title are refused" {
     == "line 3, column 3: this row isn't in a frame with a title such as +- Bundle A inlet -+"
 }
 
+test "a stray row is refused whichever side of a real view it's on" {
+  (stray, message) =
+    ("  |\n1 |o o|\n", "this row isn't in a frame with a title such as +- Bundle A inlet -+")
+  expect flaw_in(stray + one_view) == "line 2, column 3: {message}"
+  expect flaw_in(one_view + "\n" + stray) == "line 7, column 3: {message}"
+  expect flaw_in(one_view.replace("pulled 2019,", "7 |o o|")) == "line 3, column 26: {message}"
+}
+
+test "a note is no frame, though it has a bundle's name or touches one" {
+  expect flaw_in(one_view + "\nsee A + bundle B + C") == "no flaw"
+  expect flaw_in(one_view + "\n{" ".repeat(each(2, 21))}| a leader line") == "no flaw"
+}
+
+test "a tab can part a row's number from its frame" {
+  views =
+    find_views(Page.new("\t+- Bundle A inlet -+\n12\t|o                 |\n\t+------------------+"))
+  expect views[0].drawn.lines[0].row == 12
+}
+
 test "a title that's nearly right is refused" {
   title = each("Bundle A intel", "Bundle   inlet", "Bundle # inlet", "Bundle A B out")
   expect flaw_in(one_view.replace("Bundle A inlet", title))
@@ -65,6 +84,8 @@ test "a broken frame is refused" {
     == "line 4, column 3: expected the frame's left side, |, or its bottom edge, +---+"
   expect flaw_in(one_view.trim_suffix("+"))
     == "line 5, column 22: expected the frame's left side, |, or its bottom edge, +---+"
+  expect flaw_in(one_view.replace("+------------------+", "+ o o o o o o o o  +"))
+    == "line 5, column 4: expected the frame's left side, |, or its bottom edge, +---+"
   expect flaw_in(one_view + "\n3 |o o               |")
     == "line 5, column 3: the frame goes on below this edge: draw it as |---|"
 }
