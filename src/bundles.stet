@@ -180,12 +180,14 @@ pub spec fn Bundle.has_tube_at(self, page: Page, offset: Int) -> Bool {
   }
 }
 
+// They have the same frames, and tubes at the same spots, whatever their marks.
 pub spec fn Bundle.has_tubes_of(self, other: Bundle) -> Bool {
   @inlet == other.inlet and @outlet == other.outlet and every spot: Spot {
     (@sheet.at(spot) is :tube(_)) == (other.sheet.at(spot) is :tube(_))
   }
 }
 
+// Wherever `after` draws a tube on `page`, the file that was first read had a tube's mark.
 pub proof fn tubes_are_marks(before: Bundle, after: Bundle, first: Page, page: Page) {
   require first.is_in_step()
     and before.is_read_from(first)

@@ -51,4 +51,9 @@ test "each bundle needs one view of each end, of the same size" {
     == "line 3, column 3: bundle A already has an inlet view, at line 1, column 1"
   expect flaw_in(empty_frame("Bundle B inlet") + empty_frame("Bundle B outlet"))
     == "line 3, column 1: this frame isn't the same size as the inlet's, at line 1, column 1"
+
+  shorter = empty_frame("Bundle B inlet ")
+  taller = empty_frame("Bundle B outlet").replace("+\n+", "+\n|{" ".repeat(19)}|\n+")
+  expect flaw_in(shorter + taller)
+    == "line 3, column 1: this frame isn't the same size as the inlet's, at line 1, column 1"
 }

@@ -84,6 +84,7 @@ spec fn has_mostly_plugged_neighbors(sheet: Tubesheet, spot: Spot) -> Bool {
   sheet.at(spot) is :tube(_) and spots_around(spot).sum(other => weight(sheet, spot, other)) > 0
 }
 
+// Adding up weights is the same as counting the plugs among the neighbors.
 proof fn weights_add_up(sheet: Tubesheet, spot: Spot, others: [Spot]) {
   require sheet.at(spot) is :tube(_)
   require every other in others { other != spot and is_within_one_pitch(spot, other) }
@@ -129,7 +130,7 @@ fn inspected_cell(sheet: Tubesheet, spot: Spot) -> Cell {
   if is_surrounded(sheet, spot) { :tube(:inspect) } else { :tube(:sound) }
 }
 
-// The tubes that are marked for inspection are just the sound ones that its own plugs surround.
+// A sound tube has an inspection mark just when the plugs on this same sheet surround it.
 pub spec fn has_right_inspection_marks(sheet: Tubesheet) -> Bool {
   every spot: Spot {
     if sheet.at(spot) is :tube(:sound | :inspect) {

@@ -63,10 +63,19 @@ fn reads_back(map: [u8], expected: [Bundle]) -> Bool {
 pub fn mark(map: [u8], list: [u8]) -> Marking {
   claim if succeeds { reads_back(result.map, result.after) }
   claim if succeeds { is_unshifted(map, result.map) }
+
+  // The run starts from what's on the map, and changes only its tubes' marks and its totals'
+  // digits.
   claim if succeeds { result.before == read_bundles(Page.new(map)) }
   claim if succeeds { result.totals == find_totals(Page.new(map), result.before) }
   claim if succeeds {
     keeps_notes(Page.new(map), result.before, result.totals, result.map)
+  }
+
+  // No bundle or tube is added, lost or moved.
+  claim if succeeds {
+    result.after.size == result.before.size
+      and every index, bundle in result.after { bundle.has_tubes_of(result.before[index]) }
   }
 
   // In the new map, each inlet view shows the tubes as they are now, and its outlet is its mirror.
@@ -128,7 +137,7 @@ pub fn mark(map: [u8], list: [u8]) -> Marking {
   spec first = page
   prove every index, bundle in after { bundle.has_tubes_of(before[index]) }
   for index, bundle in after {
-    // Each stroke lands on a tube or in a total, as they were first read.
+    // All that's been typed so far is on a tube or in a total of the page as it was first read.
     invariant page.has_layout_of(first) and keeps_notes(first, before, totals, page.bytes)
 
     proof tubes_are_marks(before[index], bundle, first, page)

@@ -218,6 +218,7 @@ pub spec fn Total.has_column_at(self, page: Page, offset: Int) -> Bool {
   }
 }
 
+// Wherever the total has a column on `page`, the file that was first read had a digit or a space.
 pub proof fn columns_are_digits(total: Total, first: Page, page: Page) {
   require first.is_in_step() and total.is_read_from(first) and page.has_layout_of(first)
   claim every offset, byte in first.bytes {
