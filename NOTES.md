@@ -26,7 +26,7 @@ SPEC.md is a brief, so these were decided without an engineer to ask.
 ## Other rules
 The list:
 - `plugged` and `restored` can stand for `plug` and `restore`, and `#` starts a comment.
-- A line ends at LF, CR LF or a lone CR.
+- A line ends at LF, CR LF or a lone CR. Several commas in a row count as one.
 - Plugging a plugged tube or restoring a sound one is reported and isn't an error, so a list can be
   run twice.
 - A tube can be listed more than once, but not as both plugged and restored.
@@ -53,6 +53,8 @@ Totals:
   means that row, even if a bundle is named ROW.
 - `[words: number]` is always taken for a total, and refused if its label is unknown. So is a known
   label that has anything but digits and spaces after its colon.
+- Other text in brackets is a note and is never refreshed, even `[plugged 4]` or
+  `[Note: A plugged: 4]`.
 
 The report:
 - It gives each tube's line and column in the inlet view, and lists every tube that's to be

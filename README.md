@@ -63,21 +63,43 @@ aren't counted. If any line is wrong, every wrong line is reported and the map i
 Anything else outside the frames is a note. NOTES.md has the finer rules and the open questions.
 
 ## How sure it is
-**Proved**, for the map and the list as they were read:
-- An address that's accepted is that of exactly one tube in its bundle. A row and a position are
-  only refused if no tube has them, or if two rows have that number.
-- Each listed tube ends up plugged or sound as the list says, and no other gains or loses a plug.
-- The inspection step flags just the sound tubes that have more plugged neighbors than not. A tube's
-  neighbors are those within one tube spacing, and it's their neighbor too. Whether a support is
-  between two tubes is only tested.
-- The new map has the old one's bytes in the same places, except where one printable ASCII character
-  has replaced another, so nothing shifts out of its column.
-- `check` only reads files, and a dry run never calls the code that saves the map.
+Most of the claims come together on `mark`, in src/marking.stet. They cover runs that don't panic.
 
-**Checked on every run:** before it's saved, the new map is read again from scratch. Both views have
-to show the intended mark for every tube, and every total has to equal the marks.
+**Proved:**
+- *The map.* Each frame that's found is read symbol for symbol, and belongs to a bundle. No two
+  bundles have the same name. A map is only accepted if each outlet view is its inlet view flipped
+  left to right, apart from a `?` or a support's symbol.
+- *The list.* A line is only skipped if it has no words before a `#`. Any other is malformed, or is
+  read as just the action, bundle, row and position that it spells. The list is refused just when a
+  line is malformed, an address names no tube or is in a row whose number is repeated, or a tube is
+  both plugged and restored. An address that's accepted names exactly one tube on the whole map.
+- *Plugs.* Each listed tube ends up plugged or sound as the list says, and no other gains or loses a
+  plug. No tube is added, lost or moved.
+- *Inspection.* After the list, the tubes to inspect are just the sound ones that have more plugged
+  neighbors than not. A tube's neighbors are those within one tube spacing that no support parts
+  from it, and it's their neighbor too.
+- *Totals.* Every `[words: number]` is taken for a total, unless the map is refused. A total's value
+  is the number of `o`, `X` or `?` symbols of its kind in the inlet views that it covers.
+- *Notes.* The new map has the old one's bytes in the same places, except where a tube's mark has
+  replaced another on a tube, or a digit or a space has replaced another in a total. So notes, row
+  numbers and supports stay as written, and nothing shifts out of its column.
+- *Saving.* A run updates one file at most once, with what `mark` makes of that file and the whole
+  list. `check` and a dry run write nothing.
 
-**Only tested:** reading frames, rows, totals and lists; mirroring and counting; that notes are left
-alone; the report; and that a crash, a full disk or a second run never leaves a list half marked or
-loses another's marks. Whole runs are compared with a separate model on generated maps, and on one
-of 200,000 tubes.
+**Checked on every run:** that the new map shows what was worked out. Before it's saved, it's read
+again from scratch, and the run stops if that check fails. It's proved that a map which passes has
+each tube's intended mark in the inlet view, the same mark opposite it in the outlet view, and
+totals that equal the symbols drawn. That the drawing always passes is only tested.
+
+**Only tested,** since the proofs start or stop there:
+- Dividing the map into lines and columns, and the list into lines.
+- Finding the frames, reading their titles and row numbers, and refusing rows outside them.
+- Finding a total that's blank or mistyped, and which bundle or view its label refers to.
+- That a good map is accepted.
+- The report, the messages and the exit codes.
+- That a crash, a full disk or a second run never leaves a list half marked or loses another's
+  marks.
+
+Whole runs are compared with a separate model on generated maps. Those have their views beside,
+above or below each other, supports between tubes, baffles and repeated row numbers. A script checks
+a map of 200,000 tubes.
