@@ -84,3 +84,8 @@ test "a malformed line is refused" {
   expect refusals(line, two_bundles())
     == ["line 1: expected plug or restore, then a bundle, a row and a position"]
 }
+
+test "an address with an empty field is refused" {
+  expect refusals(each("plug,A,,1,2", "plug,A,1,,2"), two_bundles())
+    == ["line 1: expected plug or restore, then a bundle, a row and a position"]
+}
