@@ -89,3 +89,12 @@ test "an address with an empty field is refused" {
   expect refusals(each("plug,A,,1,2", "plug,A,1,,2"), two_bundles())
     == ["line 1: expected plug or restore, then a bundle, a row and a position"]
 }
+
+test "a spreadsheet's values are only ever read from their own columns" {
+  empty = each("", " ", "\t")
+  cells = ["plug", each("7", empty), each("1", empty), each("2", empty), each("3", empty), empty]
+  line = "{empty},".repeat(each(0..3)) + cells.join(",") + each("", "# a,,b")
+  is_whole = cells[..5] == ["plug", "7", "1", "2", empty]
+  request = Entry.request(:plug, Address { bundle: "7", row: 1, position: 2 })
+  expect read_entries(line) == [if is_whole { request } else { :malformed }]
+}
