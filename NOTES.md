@@ -26,7 +26,9 @@ SPEC.md is a brief, so these were decided without an engineer to ask.
 ## Other rules
 The list:
 - `plugged` and `restored` can stand for `plug` and `restore`, and `#` starts a comment.
-- A line ends at LF, CR LF or a lone CR. Several commas in a row count as one.
+- A line ends at LF, CR LF or a lone CR.
+- An empty field between two commas is refused, unless it's before a line's first word or after its
+  last. Several spaces or tabs count as one.
 - Plugging a plugged tube or restoring a sound one is reported and isn't an error, so a list can be
   run twice.
 - A tube can be listed more than once, but not as both plugged and restored.

@@ -3,6 +3,8 @@ import ./bundles { Bundle, has_distinct_names }
 import ./tubesheet { Cell, Spot, has_address, is_repeated }
 import ./views { bundle_name }
 
+const separators = ascii_set(", \t")
+
 pub table Action | done: Str {
   plug           | "plugged"
   restore        | "restored"
@@ -31,11 +33,12 @@ type BadLine { reason: Text }
 fn plain_text(list: [u8]) -> Text {
   claim not result.bytes.has('\r')
 
-  list.utf8_lossy()
-    .trim_prefix("\u{feff}")
-    .replace(",", " ")
-    .replace("\r\n", "\n")
-    .replace("\r", "\n")
+  list.utf8_lossy().trim_prefix("\u{feff}").replace("\r\n", "\n").replace("\r", "\n")
+}
+
+// If an empty field were skipped, the one after it would be taken for the row or the position.
+fn has_empty_field(fields: Str) -> Bool {
+  fields.trim_chars(separators).split(',').any(field => field.trim().is_empty())
 }
 
 fn parse_request(words: [Str]) -> Entry? {
@@ -66,12 +69,14 @@ spec fn is_request(words: [[u8]]) -> Bool {
 }
 
 // A line is only skipped if it has no words, and a request is just what its four words say.
-spec fn is_read_as(line: [u8], entry: Entry) -> Bool {
-  words = line.cut('#').0.word_list()
+spec fn is_read_as(line: Str, entry: Entry) -> Bool {
+  fields = line.cut('#').0
+  words = fields.replace(",", " ").bytes.word_list()
   match entry {
     :blank => words.size == 0
-    :malformed => words.size > 0 and not is_request(words)
+    :malformed => words.size > 0 and (has_empty_field(fields) or not is_request(words))
     :request(action, address) => is_request(words)
+      and not has_empty_field(fields)
       and is_word_for(words[0], action)
       and address.bundle == words[1].map(byte => byte.upper_ascii())
       and address.row == value_of_digits(words[2], 10)
@@ -82,8 +87,12 @@ spec fn is_read_as(line: [u8], entry: Entry) -> Bool {
 fn read_entry(line: Str) -> Entry {
   claim is_read_as(line, result)
 
-  words = line.cut('#').0.words().list()
-  if words.is_empty() { :blank } else { parse_request(words) else :malformed }
+  fields = line.cut('#').0
+  spaced = fields.replace(",", " ")
+  words = spaced.words().list()
+  if words.is_empty() { return :blank }
+  if has_empty_field(fields) { return :malformed }
+  parse_request(words) else :malformed
 }
 
 // Returns an entry for each line.

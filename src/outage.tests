@@ -28,7 +28,8 @@ test "the listed tubes change, and no others" {
 }
 
 test "a list can have comments and blank lines, or come from a spreadsheet" {
-  list = each("# spring\n\n  plug\tB 1 2  # leak\n", "\u{feff}Plugged,b,01,2\r\n")
+  list =
+    each("# spring\n\n  plug\tB 1 2  # leak\n", "\u{feff}Plugged,b,01,2\r\n,,,\r\n", "plug B, 1, 2")
   expect after(list) == after("plug B 1 2")
   expect after(concat(["plug B 1 2 # 40", [0xb0]])) == after("plug B 1 2")
 }
