@@ -99,3 +99,7 @@ test "a spreadsheet's values are only ever read from their own columns" {
   request = Entry.request(:plug, Address { bundle: "7", row: 1, position: 2 })
   expect read_entries(line) == [if is_whole { request } else { :malformed }]
 }
+
+test "a comment doesn't hide the entry after a line separator" {
+  expect after("# spring\u{2028}plug B 1 2") == after("plug B 1 2")
+}
