@@ -1,3 +1,4 @@
+import unicode
 import ./samples { sheet_of }
 import ./views { Frame }
 
@@ -102,4 +103,22 @@ test "a spreadsheet's values are only ever read from their own columns" {
 
 test "a comment doesn't hide the entry after a line separator" {
   expect after("# spring\u{2028}plug B 1 2") == after("plug B 1 2")
+}
+
+// Unicode's line and paragraph separators, and each control character that's a space, but a tab.
+fn starts_a_new_line(character: Char) -> Bool {
+  match unicode.category(character) {
+    :line_separator | :paragraph_separator => true
+    :control => character.is_space() and character != '\t'
+    else => false
+  }
+}
+
+test "a comment ends at each character that starts a new line, and at no other" {
+  (hidden, shown) = (read_entries("#"), read_entries("#\nplug A 1 1"))
+  for code in 0..0x10000 {
+    character = Char.of(u32(code)) else continue
+    expect (code, read_entries("# spring{character}plug A 1 1"))
+      == (code, if starts_a_new_line(character) { shown } else { hidden })
+  }
 }
