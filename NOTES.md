@@ -26,7 +26,7 @@ SPEC.md is a brief, so these were decided without an engineer to ask.
 ## Other rules
 The list:
 - `plugged` and `restored` can stand for `plug` and `restore`, and `#` starts a comment.
-- A line ends at LF, CR LF or a lone CR.
+- A line ends at LF, CR LF, a lone CR, a form feed, a vertical tab, U+0085, U+2028 or U+2029.
 - An empty field between two commas is refused, unless it's before a line's first word or after its
   last. Several spaces or tabs count as one.
 - Plugging a plugged tube or restoring a sound one is reported and isn't an error, so a list can be

@@ -29,11 +29,18 @@ pub data Rejection { messages: List<Text> }
 
 type BadLine { reason: Text }
 
-// A lone CR has to end a line too, or a comment before it would hide all the entries that follow.
+// Whatever starts a new line has to end a comment, or that would hide the entries that follow.
 fn plain_text(list: [u8]) -> Text {
   claim not result.bytes.has('\r')
 
-  list.utf8_lossy().trim_prefix("\u{feff}").replace("\r\n", "\n").replace("\r", "\n")
+  // CR LF is one line end, and so is an LF with a form feed after it, where a page begins.
+  var text =
+    list.utf8_lossy().trim_prefix("\u{feff}").replace("\r\n", "\n").replace("\n\u{c}", "\n")
+  for line_end in ["\u{b}", "\u{c}", "\u{85}", "\u{2028}", "\u{2029}"] {
+    text = text.replace(line_end, "\n")
+  }
+
+  text.replace("\r", "\n")
 }
 
 // If an empty field were skipped, the one after it would be taken for the row or the position.

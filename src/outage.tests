@@ -36,7 +36,7 @@ test "a list can have comments and blank lines, or come from a spreadsheet" {
 }
 
 test "a comment ends with its line, however lines end" {
-  line_end = each("\n", "\r\n", "\r")
+  line_end = each("\n", "\r\n", "\r", "\u{2028}", "\r\n\u{c}")
   list = "# spring\nplug A 1 1 # leak\nplug B 1 2\n".replace("\n", line_end)
   expect after(list) == after("plug A 1 1\nplug B 1 2")
   expect refusals(list + "plug C 1 1", two_bundles()) == ["line 4: C 1 1: the map has no bundle C"]
@@ -47,7 +47,7 @@ test "no byte but # hides the entry that follows it" {
   entries = read_entries(concat(["plug A 1 1 ", [byte], "plug A 1 2"]))
   expect entries == match byte {
     '#' => read_entries("plug A 1 1")
-    '\n' | '\r' => read_entries("plug A 1 1") + read_entries("plug A 1 2")
+    '\n' | '\r' | 0x0b | 0x0c => read_entries("plug A 1 1") + read_entries("plug A 1 2")
     else => [:malformed]
   }
 }
