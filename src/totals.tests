@@ -70,6 +70,11 @@ test "a total that can't be worked out is refused" {
     == "line 7, column 1: expected only digits and spaces after this total's colon"
 }
 
+test "a number that's struck through isn't typed over" {
+  expect with_foot("[plugged: 1\u{336}2\u{336}]")
+    == "line 7, column 1: expected only digits and spaces after this total's colon"
+}
+
 test "a total that has no room is refused" {
   expect with_foot("[plugged:]") == "line 7, column 10: there's no room for 3: widen this total"
 }

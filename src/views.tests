@@ -95,6 +95,11 @@ test "a character that might be a mistyped tube is refused" {
     == `line 3, column 7: expected a tube (o X ?), a support (# = | - + / \) or a space`
 }
 
+test "a tube that's struck through is refused" {
+  expect flaw_in(one_view.replace("o X #", "o {each("X\u{336}", "o\u{338}")} #"))
+    == `line 3, column 7: expected a tube (o X ?), a support (# = | - + / \) or a space`
+}
+
 test "tubes that touch are refused" {
   expect flaw_in(one_view.replace("o X #", "oX  #"))
     == "line 3, column 6: tubes in a row have to be at least two columns apart"
