@@ -12,6 +12,16 @@ test "columns are counted as an editor shows them" {
   expect column_of_x(['9', 0xb0, 'C', 'x']) == 3
 }
 
+test "nothing that can be seen is left out of the columns" {
+  for code in 0..0x20000 {
+    character = Char.of(u32(code)) else continue
+    is_invisible =
+      unicode.category(character) == :control or unicode.is_default_ignorable(character)
+    if is_invisible { continue }
+    expect (code, Page.new("o{character}").lines) != (code, Page.new("o").lines)
+  }
+}
+
 test "a line ends at LF or CR LF" { expect Page.new("a\r\nb\nc").lines == [['a'], ['b'], ['c']] }
 
 test "the page is blank beyond its text" {
