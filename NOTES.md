@@ -39,6 +39,8 @@ The map:
 - Row numbers needn't be in order. If two rows of a bundle share one, addresses in them are refused,
   and the rest of the map can still be marked.
 - An unknown character inside a frame, or two tubes side by side with no column between, is refused.
+- A character with an accent or a stroke on it is an unknown one, so a struck-out `X` is no plug.
+  Invisible characters, such as a zero-width space, are ignored and kept.
 - A frame is drawn with `+`, `-` and `|`. A divider across it is `|---|`, since `+---+` ends it.
 - A numbered row of tubes between two `|` is refused unless it's in a titled frame.
 - The views may differ in a `?`, and in which symbol draws a support.

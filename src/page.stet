@@ -4,7 +4,7 @@ import unicode
 
 const tab_width = 8
 
-// What a column holds if its character is neither plain nor a tab.
+// What a column holds if its character is neither plain nor a tab, or has an accent or a stroke.
 const other_character: u8 = 0
 
 // Both count from 0.
@@ -46,6 +46,14 @@ fn measure(bytes: [u8], offset: Size, column: Size) -> (Size, Size) {
   (size, unicode.char_width(character))
 }
 
+// Whether the character at `offset` is drawn over the one before it, as an accent or a stroke is.
+fn is_overlay(bytes: [u8], offset: Size) -> Bool {
+  (character, _) = bytes.decode_char(offset) else return false
+  unicode.char_width(character) == 0
+    and unicode.category(character) != :control
+    and not unicode.is_default_ignorable(character)
+}
+
 // Where the character in this line and column starts in `bytes`.
 pub spec fn Page.offset(self, line: Int, column: Int) -> Size? {
   (try @offsets.get(line)).get(column)
@@ -77,6 +85,10 @@ pub fn Page.new(bytes: [u8]) -> Page {
     (size, width) = measure(bytes, offset, lines[line].size)
     lines[line].grow_by(width, if is_plain(byte) or byte == '\t' { byte } else { other_character })
     offsets[line].grow_by(width, offset)
+    if is_overlay(bytes, offset) and edit lines[line].last() is some(column) {
+      column = other_character
+    }
+
     if byte == '\n' {
       lines.push([])
       offsets.push([])

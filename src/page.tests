@@ -22,6 +22,13 @@ test "nothing that can be seen is left out of the columns" {
   }
 }
 
+test "a stroke changes only the column that it's on, and what's invisible changes none" {
+  expect Page.new("\u{336}o X\u{200b}\u{336} o\n\u{336}o").lines
+    == [['o', ' ', other_character, ' ', 'o'], ['o']]
+  expect Page.new(" \u{300}").lines == [[other_character]]
+  expect Page.new("o{each("\u{0}", "\u{200b}", "\u{fe0e}")} X").lines == [['o', ' ', 'X']]
+}
+
 test "a line ends at LF or CR LF" { expect Page.new("a\r\nb\nc").lines == [['a'], ['b'], ['c']] }
 
 test "the page is blank beyond its text" {
@@ -38,6 +45,13 @@ test "typing over a character changes that byte alone" {
   expect page.bytes == "é\tX\r\n復?".bytes
 }
 
+// Whether an accent or a stroke comes before the next column or line.
+fn starts_with_overlay(rest: [u8]) -> Bool {
+  (character, size) = rest.decode_char(0) else return false
+  if character is '\t' | '\n' or unicode.char_width(character) > 0 { return false }
+  is_overlay(rest, 0) or starts_with_overlay(rest[size..])
+}
+
 test "a page that's been typed over reads back the same" (bytes: List<u8>) {
   original = Page.new(bytes)
   var page = copy original
@@ -47,7 +61,11 @@ test "a page that's been typed over reads back the same" (bytes: List<u8>) {
     }
   }
 
-  expect page.bytes == bytes.map(byte => if is_plain(byte) { 'X' } else { byte })
+  expect page.bytes == List.filled_by(bytes.size, offset => {
+    byte = bytes[offset]
+    if is_plain(byte) and not starts_with_overlay(bytes[offset + 1..]) { 'X' } else { byte }
+  })
+
   reread = Page.new(page.bytes)
   expect reread.lines == page.lines and reread.offsets == page.offsets
 }
