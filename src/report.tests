@@ -50,3 +50,12 @@ test "each bundle is reported from its own drawing" {
 test "a mark that's cleared is reported" {
   expect report(mark(small_map_marked, "restore A 1 2")).contains("no longer to inspect  A 1 3")
 }
+
+test "a mark that's cleared from the outlet view alone is reported" {
+  map = small_map.replace("o # o o o |", "o # o o ? |")
+  expect report(mark(map, "")) == """
+    no longer to inspect  A 1 1  line 3, column 5
+    Bundle A: 14 tubes, 1 plugged, 0 to inspect
+
+    """
+}
