@@ -1,5 +1,8 @@
 import ./marking { mark }
-import ./samples { small_map, small_map_marked }
+import ./page { Page, Place }
+import ./samples { small_list, small_map, small_map_marked }
+import ./totals { find_totals }
+import ./views { End }
 
 test "a run with nothing to do reports only the counts" {
   expect report(mark(small_map, "")) == "Bundle A: 14 tubes, 1 plugged, 0 to inspect\n"
@@ -58,4 +61,47 @@ test "a mark that's cleared from the outlet view alone is reported" {
     Bundle A: 14 tubes, 1 plugged, 0 to inspect
 
     """
+}
+
+fn tube_spots(bundle: Bundle) -> List<Spot> {
+  var spots = List<Spot>()
+  for y, line in bundle.sheet.lines {
+    for x, cell in line.cells {
+      if cell.is_tube() { spots.push(Spot { y, x }) }
+    }
+  }
+
+  spots
+}
+
+fn tells_of_a_change(text: Str, place: Place) -> Bool {
+  text.lines().any(line => {
+    line.ends_with("{place}") and not line.starts_with("already") and not line.starts_with("still")
+  })
+}
+
+test "the report tells of just the tubes and totals that change, in either view" (
+  slips: List<(End, u8)>,
+) {
+  var page = Page.new(each(small_map, small_map_marked))
+  bundle = mark(page.bytes, "").before[0]
+  spots = tube_spots(bundle)
+  for (end, index) in slips {
+    place = bundle.place(end, spots[Int(index) % spots.size])
+    if page.at(place) != 'X' {
+      page.type_over(place, if page.at(place) == 'o' { '?' } else { 'o' })
+    }
+  }
+
+  marking = mark(page.bytes, each("", small_list, "restore A 1 2\nrestore A 2 2"))
+  (text, new_page) = (report(marking), Page.new(marking.map))
+  for spot in spots {
+    places = End.all.map(end => bundle.place(end, spot))
+    expect tells_of_a_change(text, bundle.place(:inlet, spot))
+      == places.any(place => page.at(place) != new_page.at(place))
+  }
+
+  for index, total in find_totals(new_page, marking.after) {
+    expect tells_of_a_change(text, total.start) == (total.printed != marking.totals[index].printed)
+  }
 }
