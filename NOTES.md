@@ -63,3 +63,4 @@ Totals:
 The report:
 - It gives each tube's line and column in the inlet view, and lists every tube that's to be
   inspected, whether or not this run flagged it.
+- It lists each tube and total that changed, even if only the outlet view did.

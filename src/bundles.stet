@@ -234,3 +234,18 @@ pub fn Bundle.is_drawn_on(self, page: Page) -> Bool {
 
   true
 }
+
+// The tubes that have a `?` in one view and not in the other, which is all that `join` lets differ.
+pub fn Bundle.half_marked_spots(self, page: Page) -> Set<Spot> {
+  var spots = Set<Spot>()
+  for y, line in @sheet.lines {
+    for x, cell in line.cells {
+      spot = Spot { y, x }
+      if cell.is_tube() and page.at(@place(:inlet, spot)) != page.at(@place(:outlet, spot)) {
+        spots.add(spot)
+      }
+    }
+  }
+
+  spots
+}

@@ -6,10 +6,13 @@ import ./outage {
 }
 import ./page { Page, is_unshifted }
 import ./totals { Total, columns_are_digits, find_totals }
+import ./tubesheet { Spot }
 
 pub data Marking {
   map: List<u8>,
   before: List<Bundle>,
+  // For each bundle, the tubes that had a `?` in just one view before the run.
+  half_marked: List<Set<Spot>>,
   after: List<Bundle>,
   orders: List<Order>,
   // These hold what was printed before the run.
@@ -127,6 +130,7 @@ pub fn mark(map: [u8], list: [u8]) -> Marking {
 
   var page = Page.new(map)
   before = read_bundles(page)
+  half_marked = before.map(bundle => bundle.half_marked_spots(page))
   totals = find_totals(page, before)
   orders = orders_for(read_entries(list), before)
 
@@ -150,5 +154,5 @@ pub fn mark(map: [u8], list: [u8]) -> Marking {
   }
 
   if not reads_back(page.bytes, after) { panic("the new map doesn't read back as it was drawn") }
-  Marking { map: page.bytes, before, after, orders, totals }
+  Marking { map: page.bytes, before, half_marked, after, orders, totals }
 }

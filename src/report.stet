@@ -19,11 +19,13 @@ fn order_status(order: Order, before: [Bundle]) -> Str {
   }
 }
 
-table inspection_status(before: Cell, after: Cell) -> Str? {
-  :tube(:inspect) | :tube(:inspect) => "still to inspect"
-  _               | :tube(:inspect) => "inspect"
-  :tube(:inspect) | :tube(:sound)   => "no longer to inspect"
-  _               | _               => none
+// `before` is what the inlet view had. If only one view had a `?`, one of them has to change.
+table inspection_status(before: Cell, was_half_marked: Bool, after: Cell) -> Str? {
+  :tube(:inspect) | false | :tube(:inspect) => "still to inspect"
+  _               | _     | :tube(:inspect) => "inspect"
+  :tube(:inspect) | _     | :tube(:sound)   => "no longer to inspect"
+  _               | true  | :tube(:sound)   => "no longer to inspect"
+  _               | _     | _               => none
 }
 
 // A row for each listed tube, each inspection mark and each total that changed.
@@ -40,7 +42,8 @@ fn rows_of(marking: Marking) -> List<List<Text>> {
     for y, line in bundle.sheet.lines {
       for x, cell in line.cells {
         spot = Spot { y, x }
-        status = inspection_status(marking.before[index].sheet.at(spot), cell) else continue
+        before = marking.before[index].sheet.at(spot)
+        status = inspection_status(before, marking.half_marked[index].has(spot), cell) else continue
         rows.push(tube_row(status, bundle, spot))
       }
     }
