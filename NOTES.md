@@ -6,12 +6,26 @@ SPEC.md is a brief, so these were decided without an engineer to ask.
 - **When is a tube "surrounded by failures"?** Here, when more than half of its neighbors are
   plugged. A station may want a stricter or a looser rule.
 - **What do the real drawings look like?** No sample was given. Here each end view is in a titled
-  frame, tubes are two columns apart, and totals are in square brackets. A drawing with a wider
-  spacing reads as tubes with gaps between them, which aren't neighbors.
+  frame, tubes are two columns apart, and totals are in square brackets. With a wider spacing,
+  or a blank line between rows, the tubes read as having gaps between them, so one that's ringed by
+  plugs gets no `?`, and nothing warns of it. A bundle that's framed with box-drawing characters is
+  taken for a note, and left out of the totals.
 - **Where is position 1?** Here, it's the leftmost tube of the row as seen from the inlet, and gaps
   and supports take no number. A station that numbers from the outlet, or numbers its empty holes,
   would get the wrong tube.
 - **Does a support shield a tube?** Here it does: tubes with a support between them aren't neighbors.
+- **Should `[plugged 9]` be refused?** Here it's a note, as are `[Note: A plugged: 9]` and a total
+  with no `]`, so each goes stale and `check` still passes. Refusing them would also refuse a note
+  such as `[plugged 2019]`. The other way round, `[plugged: 2019]` is a total, and is typed over.
+- **Should a `?` that was drawn by hand be kept?** Here it's cleared, and reported, unless its tube
+  is surrounded. Keeping it would need a symbol of its own.
+- **Whose is a `[row …]` between two bundles?** Here it's the left one's, even if it's much closer to
+  the right one, or the left one has only a baffle on that line, which counts as 0.
+- **Do lists come with tabs between their columns?** Here several tabs count as one, so that a list
+  can be lined up by hand. So an empty cell is skipped, and a number after the position would move up
+  and name the wrong tube. With commas, that's refused.
+- **Must a list's last line be ended?** Here it needn't be, so a list that's cut short in
+  `plug A 4 10` can plug A 4 1.
 
 ## Rules that must always hold
 1. Both end views agree about every tube.
@@ -42,13 +56,17 @@ The map:
 - A character with an accent or a stroke on it is an unknown one, so a struck-out `X` is no plug.
   Invisible characters, such as a zero-width space, are ignored and kept.
 - A frame is drawn with `+`, `-` and `|`. A divider across it is `|---|`, since `+---+` ends it.
+- A box whose title begins with `Bundle` is refused unless it's an end view.
 - A numbered row of tubes between two `|` is refused unless it's in a titled frame.
 - The views may differ in a `?`, and in which symbol draws a support.
 - Every `?` is worked out afresh in each run, so one that was drawn by hand is cleared unless its
   tube is surrounded.
 - A support parts two tubes on a diagonal only if it's drawn on both sides of that diagonal.
 - Columns are counted as an editor shows them: tab stops are 8 apart, a wide character takes two,
-  and a byte that isn't UTF-8 takes one. The encoding and the line ends are kept.
+  and a byte that isn't UTF-8 takes one. So does a symbol that U+FE0F turns into an emoji.
+- The map's lines end at LF or CR LF. The encoding and the line ends are kept.
+- Saving puts a new file in the map's place, with the same permissions. A symbolic link is followed,
+  but another hard link keeps the old map.
 
 Totals:
 - `sound` includes the tubes that are marked `?`. A tube counts once, though it's drawn twice.

@@ -76,10 +76,11 @@ Most of the claims come together on `mark`, in src/marking.stet. They cover runs
 - *Plugs.* Each listed tube ends up plugged or sound as the list says, and no other gains or loses a
   plug. No tube is added, lost or moved.
 - *Inspection.* After the list, the tubes to inspect are just the sound ones that have more plugged
-  neighbors than not. A tube's neighbors are those within one tube spacing that no support parts
-  from it, and it's their neighbor too.
-- *Totals.* Every `[words: number]` is taken for a total, unless the map is refused. A total's value
-  is the number of `o`, `X` or `?` symbols of its kind in the inlet views that it covers.
+  neighbors than not. A tube's neighbors are those two columns away in its line, or at most one
+  column away in the next line up or down, that no support parts from it. It's their neighbor too.
+- *Totals.* Every `[words: digits]` is taken for a total, unless the map is refused. A total's value
+  is the number of `o`, `X` or `?` symbols of its kind in the inlet views that it covers. A count
+  that's written any other way may be taken for a note, and go stale.
 - *Notes.* The new map has the old one's bytes in the same places, except where a tube's mark has
   replaced another on a tube, or a digit or a space has replaced another in a total. So notes, row
   numbers and supports stay as written, and nothing shifts out of its column.
@@ -92,7 +93,9 @@ each tube's intended mark in the inlet view, the same mark opposite it in the ou
 totals that equal the symbols drawn. That the drawing always passes is only tested.
 
 **Only tested,** since the proofs start or stop there:
+- That the files which are read are the ones that you named.
 - Dividing the map into lines and columns, and the list into lines.
+- Noticing an empty field in the list, or a character on the map that's struck through.
 - Finding the frames, reading their titles and row numbers, and refusing rows outside them.
 - Finding a total that's blank or mistyped, and which bundle or view its label refers to.
 - That a good map is accepted.
