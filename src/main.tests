@@ -111,3 +111,43 @@ test "two runs at once act as if one ran after the other" with scenarios {
 test "whatever fails, the map is the old one or the new one" with scenarios {
   with_tool(() => check_all_or_nothing("mark map list"))
 }
+
+const two_rows = """
+    +- Bundle A inlet --+   +- Bundle A outlet -+
+  1 | o o o o           | 1 |           o o o o |
+  2 |  o o o o          | 2 |          o o o o  |
+    +-------------------+   +-------------------+
+
+  """
+
+test "an empty cell between tabs refuses the whole list" with scenarios {
+  with_tool(() => {
+    write_file("map", two_rows)
+    expect run_command("mark map -", input: "plug\tA\t1\t1\nplug\tA\t\t2\t3\n") == CommandResult {
+      exit_code: 1,
+      stderr: """
+        tubemap: in the list: line 2: a field is empty: fill it in or take it out, and use spaces to line up a list
+        tubemap: nothing was changed
+
+        """,
+    }
+
+    expect read_file("map") == two_rows
+  })
+}
+
+test "tabs can be around an entry, in its comment or beside its commas" with scenarios {
+  with_tool(() => {
+    write_file("map", two_rows)
+    list = "\t\tplug\tA\t1\t1\t\t# leak\t\tfound\nplug,\tA,\t2,\t3\n"
+    expect run_command("mark map -", input: list) == CommandResult {
+      stdout: """
+        plugged  A 1 1  line 2, column 5
+        plugged  A 2 3  line 3, column 10
+        Bundle A: 8 tubes, 2 plugged, 0 to inspect
+        The map is saved.
+
+        """,
+    }
+  })
+}
