@@ -93,12 +93,28 @@ test "an address with an empty field is refused" {
 }
 
 test "a spreadsheet's values are only ever read from their own columns" {
-  empty = each("", " ", "\t")
+  (delimiter, empty) = (each(",", "\t"), each("", " ", "\t"))
   cells = ["plug", each("7", empty), each("1", empty), each("2", empty), each("3", empty), empty]
-  line = "{empty},".repeat(each(0..3)) + cells.join(",") + each("", "# a,,b")
+  comment = each("", "# a{delimiter}{delimiter}b")
+  line = "{empty}{delimiter}".repeat(each(0..3)) + cells.join(delimiter) + comment
   is_whole = cells[..5] == ["plug", "7", "1", "2", empty]
   request = Entry.request(:plug, Address { bundle: "7", row: 1, position: 2 })
   expect read_entries(line) == [if is_whole { request } else { :malformed }]
+}
+
+const empty_field_on_line_1 =
+  "line 1: a field is empty: fill it in or take it out, and use spaces to line up a list"
+
+test "between two words, any separators will do unless they leave a field empty" {
+  var between = ""
+  for _ in 0..each(1..=4) { between.add(each(" ", "\t", ",")) }
+  (start, end) = each(("plug", "B 1 2"), ("plug B", "1 2"), ("plug B 1", "2"))
+  list = start + between + end
+  if between.count(",") > 1 or between.replace(" ", "").contains("\t\t") {
+    expect refusals(list, two_bundles()) == [empty_field_on_line_1]
+  } else {
+    expect read_entries(list) == read_entries("plug B 1 2")
+  }
 }
 
 test "a comment doesn't hide the entry after a line separator" {
