@@ -21,9 +21,6 @@ SPEC.md is a brief, so these were decided without an engineer to ask.
   is surrounded. Keeping it would need a symbol of its own.
 - **Whose is a `[row …]` between two bundles?** Here it's the left one's, even if it's much closer to
   the right one, or the left one has only a baffle on that line, which counts as 0.
-- **Do lists come with tabs between their columns?** Here several tabs count as one, so that a list
-  can be lined up by hand. So an empty cell is skipped, and a number after the position would move up
-  and name the wrong tube. With commas, that's refused.
 - **Must a list's last line be ended?** Here it needn't be, so a list that's cut short in
   `plug A 4 10` can plug A 4 1.
 
@@ -36,13 +33,12 @@ SPEC.md is a brief, so these were decided without an engineer to ask.
    plugs.
 6. No character shifts out of its column, and my notes stay as I wrote them.
 7. The map takes my whole list or none of it, even if the run is refused or cut short.
+8. An empty cell never makes another tube get marked.
 
 ## Other rules
 The list:
 - `plugged` and `restored` can stand for `plug` and `restore`, and `#` starts a comment.
 - A line ends at LF, CR LF, a lone CR, a form feed, a vertical tab, U+0085, U+2028 or U+2029.
-- An empty field between two commas is refused, unless it's before a line's first word or after its
-  last. Several spaces or tabs count as one.
 - Plugging a plugged tube or restoring a sound one is reported and isn't an error, so a list can be
   run twice.
 - A tube can be listed more than once, but not as both plugged and restored.

@@ -42,9 +42,13 @@ plug A 3 5    # leak found by helium test
 plug A 4 5
 restore A 7 5
 ```
-Each line has `plug` or `restore`, a bundle, a row and a position, with spaces or commas between
-them. Positions count a row's tubes from 1, from the left of the **inlet** view. Gaps and supports
-aren't counted. If any line is wrong, every wrong line is reported and the map isn't changed.
+Each line has `plug` or `restore`, a bundle, a row and a position, with spaces, a tab or a comma
+between them. Positions count a row's tubes from 1, from the left of the **inlet** view. Gaps and
+supports aren't counted. If any line is wrong, every wrong line is reported and the map isn't changed.
+
+Two commas or two tabs with only spaces between them are an empty field, which is refused, so line a
+list up with spaces. They're fine before a line's first word, after its last or in a comment, and so
+is a tab beside a comma.
 
 ## The map
 - **Views.** Each bundle has two frames, titled `Bundle NAME inlet` and `Bundle NAME outlet`. They
@@ -69,10 +73,11 @@ Most of the claims come together on `mark`, in src/marking.stet. They cover runs
 - *The map.* Each frame that's found is read symbol for symbol, and belongs to a bundle. No two
   bundles have the same name. A map is only accepted if each outlet view is its inlet view flipped
   left to right, apart from a `?` or a support's symbol.
-- *The list.* A line is only skipped if it has no words before a `#`. Any other is malformed, or is
-  read as just the action, bundle, row and position that it spells. The list is refused just when a
-  line is malformed, an address names no tube or is in a row whose number is repeated, or a tube is
-  both plugged and restored. An address that's accepted names exactly one tube on the whole map.
+- *The list.* A line is only skipped if it has no words before a `#`. Any other is malformed, has an
+  empty field, or is read as just the action, bundle, row and position that it spells. The list is
+  refused just when a line is malformed or has an empty field, an address names no tube or is in a
+  row whose number is repeated, or a tube is both plugged and restored. An address that's accepted
+  names exactly one tube on the whole map.
 - *Plugs.* Each listed tube ends up plugged or sound as the list says, and no other gains or loses a
   plug. No tube is added, lost or moved.
 - *Inspection.* After the list, the tubes to inspect are just the sound ones that have more plugged

@@ -17,7 +17,7 @@ pub Address is Shown {
 }
 
 // What one line of a list says.
-pub type Entry = blank | malformed | request(Action, Address)
+pub type Entry = blank | empty_field | malformed | request(Action, Address)
 
 // `bundle` is an index into the map's bundles.
 pub data Tube { bundle: Size, spot: Spot }
@@ -45,7 +45,8 @@ fn plain_text(list: [u8]) -> Text {
 
 // If an empty field were skipped, the one after it would be taken for the row or the position.
 fn has_empty_field(fields: Str) -> Bool {
-  fields.trim_chars(separators).split(',').any(field => field.trim().is_empty())
+  trimmed = fields.trim_chars(separators)
+  ",\t".bytes.any(delimiter => trimmed.split(delimiter).any(field => field.trim().is_empty()))
 }
 
 fn parse_request(words: [Str]) -> Entry? {
@@ -81,7 +82,8 @@ spec fn is_read_as(line: Str, entry: Entry) -> Bool {
   words = fields.replace(",", " ").bytes.word_list()
   match entry {
     :blank => words.size == 0
-    :malformed => words.size > 0 and (has_empty_field(fields) or not is_request(words))
+    :empty_field => words.size > 0 and has_empty_field(fields)
+    :malformed => words.size > 0 and not has_empty_field(fields) and not is_request(words)
     :request(action, address) => is_request(words)
       and not has_empty_field(fields)
       and is_word_for(words[0], action)
@@ -98,7 +100,7 @@ fn read_entry(line: Str) -> Entry {
   spaced = fields.replace(",", " ")
   words = spaced.words().list()
   if words.is_empty() { return :blank }
-  if has_empty_field(fields) { return :malformed }
+  if has_empty_field(fields) { return :empty_field }
   parse_request(words) else :malformed
 }
 
@@ -159,7 +161,7 @@ pub spec fn is_acceptable(entries: [Entry], bundles: [Bundle]) -> Bool {
   every entry in entries {
     match entry {
       :blank => true
-      :malformed => false
+      :empty_field | :malformed => false
       :request(action, address) => (any tube: Tube { address.names(tube, bundles) })
         and every other in entries {
           if other is :request(other_action, other_address) and other_address == address {
@@ -215,9 +217,13 @@ pub fn orders_for(entries: [Entry], bundles: [Bundle]) -> List<Order> {
     line_number = index + 1
     if entry is :blank { continue }
     :request(action, address) = entry else {
-      messages.push(
-        "line {line_number}: expected plug or restore, then a bundle, a row and a position"
-      )
+      reason = if entry is :empty_field {
+        "a field is empty: fill it in or take it out, and use spaces to line up a list"
+      } else {
+        "expected plug or restore, then a bundle, a row and a position"
+      }
+
+      messages.push("line {line_number}: {reason}")
       continue
     }
 

@@ -87,9 +87,11 @@ test "a malformed line is refused" {
     == ["line 1: expected plug or restore, then a bundle, a row and a position"]
 }
 
+const empty_field_on_line_1 =
+  "line 1: a field is empty: fill it in or take it out, and use spaces to line up a list"
+
 test "an address with an empty field is refused" {
-  expect refusals(each("plug,A,,1,2", "plug,A,1,,2"), two_bundles())
-    == ["line 1: expected plug or restore, then a bundle, a row and a position"]
+  expect refusals(each("plug,A,,1,2", "plug,A,1,,2"), two_bundles()) == [empty_field_on_line_1]
 }
 
 test "a spreadsheet's values are only ever read from their own columns" {
@@ -99,11 +101,10 @@ test "a spreadsheet's values are only ever read from their own columns" {
   line = "{empty}{delimiter}".repeat(each(0..3)) + cells.join(delimiter) + comment
   is_whole = cells[..5] == ["plug", "7", "1", "2", empty]
   request = Entry.request(:plug, Address { bundle: "7", row: 1, position: 2 })
-  expect read_entries(line) == [if is_whole { request } else { :malformed }]
+  filled = cells.filter(cell => cell != empty)
+  refusal: Entry = if cells[..filled.size].has(empty) { :empty_field } else { :malformed }
+  expect read_entries(line) == [if is_whole { request } else { refusal }]
 }
-
-const empty_field_on_line_1 =
-  "line 1: a field is empty: fill it in or take it out, and use spaces to line up a list"
 
 test "between two words, any separators will do unless they leave a field empty" {
   var between = ""
