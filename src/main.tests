@@ -151,3 +151,50 @@ test "tabs can be around an entry, in its comment or beside its commas" with sce
     }
   })
 }
+
+// However the tool is run, it refuses the map with this message and leaves it as it was.
+fn expect_refusal(map: Str, message: Str) {
+  with_tool(() => {
+    write_file("map", map)
+    command = each("check map", "mark map", "mark map -", "mark map --dry-run")
+    expect run_command(command, input: "plug A 1 1\n") == CommandResult {
+      exit_code: 1,
+      stderr: "tubemap: in the map: {message}\ntubemap: nothing was changed\n",
+    }
+
+    expect read_file("map") == map
+  })
+}
+
+test "a bundle whose tubes are four columns apart is refused, though another is right"
+    with scenarios {
+  wide = """
+      +- Bundle B inlet --+   +- Bundle B outlet -+
+    1 |   X   X           | 1 |           X   X   |
+    2 | X   o   X         | 2 |         X   o   X |
+    3 |   X   X           | 3 |           X   X   |
+      +-------------------+   +-------------------+
+
+    """
+  expect_refusal(
+    two_rows + wide,
+    "line 5, column 3: bundle B's spacing is too wide: draw a row's tubes two columns apart",
+  )
+}
+
+test "a bundle that has a blank line after each row is refused" with scenarios {
+  map = """
+      +- Bundle A inlet --+   +- Bundle A outlet -+
+    1 |  X X              | 1 |              X X  |
+      |                   |   |                   |
+    2 | X o o             | 2 |             o o X |
+      |                   |   |                   |
+    3 |  X X              | 3 |              X X  |
+      +-------------------+   +-------------------+
+
+    """
+  expect_refusal(
+    map,
+    "line 1, column 3: bundle A's spacing is too wide: draw its rows on adjoining lines",
+  )
+}
