@@ -1,5 +1,5 @@
 import ./page { Flaw }
-import ./samples { small_list, small_map, small_map_marked }
+import ./samples { map_of, small_list, small_map, small_map_marked }
 
 fn marked(map: Str, list: Str) -> Text { mark(map, list).map.utf8_lossy() }
 
@@ -51,6 +51,27 @@ test "a total that outgrows its brackets refuses the run" {
   }
 
   expect marked(small_map, list).contains("[plugged:10]")
+}
+
+test "a tube among plugs is flagged at the usual spacing, and any wider spacing is refused" {
+  (pitch, blank_lines, is_staggered) = (each(2..=6), each(0..=2), each(false, true))
+  rows = [["X", "X", "X"], ["X", "o", "X"], ["X", "X", "X"]]
+  filler = each("", "=======")
+  var picture = List<Text>()
+  for y, row in rows {
+    indent = if is_staggered and y == 1 { pitch / 2 } else { 0 }
+    picture.push(" ".repeat(indent) + row.join(" ".repeat(pitch - 1)))
+    picture.grow_by(blank_lines, filler)
+  }
+
+  map = map_of(picture)
+  new_map = marked(map, "") catch Flaw(flaw) {
+    expect (pitch > 2 or blank_lines > 0) and flaw.message.contains("bundle A's spacing")
+    return
+  }
+
+  expect new_map.count("?") == 2  // There's one in each view.
+  expect pitch == 2 and blank_lines == 0
 }
 
 test "a damaged map is refused, or else marked with nothing shifted" (

@@ -2,6 +2,7 @@
 // bundle as rows of holes, and finds neighbors by their numbers, where the program reads columns.
 import ./marking { mark }
 import ./outage { Rejection }
+import ./page { Flaw }
 
 const row_count = 4
 const holes_per_row = 5
@@ -102,6 +103,20 @@ fn Model.inspect(edit self) {
   }
 }
 
+fn Model.is_widely_spaced(self) -> Bool {
+  var has_long_row = false, has_pair = false, rows = List<Int>()
+  for row, holes in @holes {
+    if holes.any(is_tube) { rows.push(row) }
+    if holes.count(is_tube) >= 3 { has_long_row = true }
+    for hole in 1..holes_per_row {
+      if is_tube(holes[hole - 1]) and is_tube(holes[hole]) { has_pair = true }
+    }
+  }
+
+  has_adjoining_rows = rows.any(row => rows.has(row - 1) and row != @baffle)
+  (has_long_row and not has_pair) or (rows.size >= 3 and not has_adjoining_rows)
+}
+
 fn Model.count(self, kind: Hole) -> Int { @holes.sum(row => row.count(hole => hole == kind)) }
 
 fn total(label: Str, value: Int) -> Text { "[{label}:{"{value}".pad_start(3)}]" }
@@ -187,8 +202,18 @@ fn refused_lines(map: Str, list: Str) -> List<Text> {
   []
 }
 
+fn flaw_in(map: Str, list: Str) -> Text {
+  _ = mark(map, list) catch Flaw(flaw) { return flaw.message }
+  "no flaw"
+}
+
 test "a run matches the model" (models: [Model; 2], entries: List<Entry>, line_end: LineEnd) {
   map = draw(models, line_end)
+  if models.find_where(model => model.is_widely_spaced()) is some(index) {
+    expect flaw_in(map, list_of(entries)).contains("bundle {["A", "B"][index]}'s spacing")
+    return
+  }
+
   var expected = models, accepted = List<Entry>(), refused = List<Text>()
   for index, entry in entries {
     is_contradiction = accepted.has(Entry { ..entry, is_plug: not entry.is_plug })

@@ -16,6 +16,24 @@ pub fn sheet_of(picture: [Str]) -> Tubesheet {
   }
 }
 
+// Draws both views of bundle A from a picture of its inlet, and numbers its lines from 1.
+pub fn map_of(picture: [Text]) -> Text {
+  width = 30
+  var map = ""
+  for end in ["inlet", "outlet"] {
+    map.add("   +{"- Bundle A {end} ".pad_end(width, '-')}+\n")
+    for y, line in picture {
+      inlet = line.pad_end(width)
+      drawing = if end == "inlet" { inlet } else { inlet.bytes.reversed().utf8_lossy() }
+      map.add("{(y + 1).zero_pad(2)} |{drawing}|\n")
+    }
+
+    map.add("   +{"-".repeat(width)}+\n")
+  }
+
+  map
+}
+
 pub const small_map = """
   Unit 2, 32 °C  [plugged: 1] [inspect: 0]
     +- Bundle A inlet --+    +- Bundle A outlet -+
