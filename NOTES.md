@@ -6,10 +6,8 @@ SPEC.md is a brief, so these were decided without an engineer to ask.
 - **When is a tube "surrounded by failures"?** Here, when more than half of its neighbors are
   plugged. A station may want a stricter or a looser rule.
 - **What do the real drawings look like?** No sample was given. Here each end view is in a titled
-  frame, tubes are two columns apart, and totals are in square brackets. With a wider spacing,
-  or a blank line between rows, the tubes read as having gaps between them, so one that's ringed by
-  plugs gets no `?`, and nothing warns of it. A bundle that's framed with box-drawing characters is
-  taken for a note, and left out of the totals.
+  frame, tubes are two columns apart, and totals are in square brackets. A bundle that's framed with
+  box-drawing characters is taken for a note, and left out of the totals.
 - **Where is position 1?** Here, it's the leftmost tube of the row as seen from the inlet, and gaps
   and supports take no number. A station that numbers from the outlet, or numbers its empty holes,
   would get the wrong tube.
@@ -34,6 +32,7 @@ SPEC.md is a brief, so these were decided without an engineer to ask.
 6. No character shifts out of its column, and my notes stay as I wrote them.
 7. The map takes my whole list or none of it, even if the run is refused or cut short.
 8. An empty cell never makes another tube get marked.
+9. A map that's refused is left byte for byte as it was.
 
 ## Other rules
 The list:
@@ -57,6 +56,8 @@ The map:
 - The views may differ in a `?`, and in which symbol draws a support.
 - Every `?` is worked out afresh in each run, so one that was drawn by hand is cleared unless its
   tube is surrounded.
+- A line that has only supports is no row, so a bundle of three or more rows with a baffle between
+  every two is refused for its spacing. Two tubes with a support between are still two columns apart.
 - A support parts two tubes on a diagonal only if it's drawn on both sides of that diagonal.
 - Columns are counted as an editor shows them: tab stops are 8 apart, a wide character takes two,
   and a byte that isn't UTF-8 takes one. So does a symbol that U+FE0F turns into an emoji.

@@ -56,6 +56,9 @@ is a tab beside a comma.
   a map whose views disagree is refused.
 - **Tubes** are `o` (sound), `X` (plugged) or `?` (sound, to inspect). They're two columns apart,
   and a staggered row is shifted by one. A wider space is a gap, and `# = | - + / \` draw supports.
+- **Spacing.** A bundle is refused if one of its rows has three or more tubes, yet no row has two
+  that are two columns apart. So is one that has three or more rows of tubes, yet no two on adjoining
+  lines. Each bundle is judged alone, and in any other, wide spaces and blank lines are gaps.
 - **Rows** have their number to the left of the frame, in both views.
 - **Totals** are in square brackets, and count `tubes`, `plugged`, `sound` or `inspect`.
   `[plugged:   0]` is for the whole condenser, `[A plugged:  0]` for one bundle, and
@@ -102,6 +105,7 @@ totals that equal the symbols drawn. That the drawing always passes is only test
 - Dividing the map into lines and columns, and the list into lines.
 - Noticing an empty field in the list, or a character on the map that's struck through.
 - Finding the frames, reading their titles and row numbers, and refusing rows outside them.
+- Refusing a bundle that's too widely spaced.
 - Finding a total that's blank or mistyped, and which bundle or view its label refers to.
 - That a good map is accepted.
 - The report, the messages and the exit codes.

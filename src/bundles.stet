@@ -105,6 +105,19 @@ fn join(inlet: View, outlet: View) -> Bundle {
   bundle
 }
 
+// A wider spacing reads as gaps between the tubes, so one that's ringed by plugs would get no `?`.
+fn refuse_wide_spacing(bundle: Bundle) {
+  advice = if bundle.sheet.has_widely_spaced_tubes() {
+    "draw a row's tubes two columns apart"
+  } else if bundle.sheet.has_widely_spaced_rows() {
+    "draw its rows on adjoining lines"
+  } else {
+    return
+  }
+
+  fail bundle.inlet.corner().flaw("bundle {bundle.name}'s spacing is too wide: {advice}")
+}
+
 pub spec fn has_distinct_names(bundles: [Bundle]) -> Bool {
   every later in 0..bundles.size {
     every earlier in 0..later { bundles[earlier].name != bundles[later].name }
@@ -168,6 +181,7 @@ pub fn read_bundles(page: Page) -> List<Bundle> {
     if end == :inlet { bundles.push(join(view, twin)) }
   }
 
+  for bundle in bundles { refuse_wide_spacing(bundle) }
   bundles
 }
 

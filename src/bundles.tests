@@ -1,3 +1,5 @@
+import ./samples { map_of }
+
 const two_views = """
     +- Bundle A inlet --+    +- Bundle A outlet -+
   1 | o X # o           |  1 |           o # X o |
@@ -56,4 +58,21 @@ test "each bundle needs one view of each end, of the same size" {
   taller = empty_frame("Bundle B outlet").replace("+\n+", "+\n|{" ".repeat(19)}|\n+")
   expect flaw_in(shorter + taller)
     == "line 3, column 1: this frame isn't the same size as the inlet's, at line 1, column 1"
+}
+
+test "wide spaces are gaps if no row has three tubes, or any row has two that are close" {
+  picture: List<Text> = each(["o   o", "  o   X"], ["o   o   o", "", "      ? X"], ["o   o   o|o"])
+  expect flaw_in(map_of(picture)) == "no flaw"
+}
+
+test "lines without tubes are gaps if there are just two rows, or any two adjoin" {
+  picture: List<Text> = each(["o o", "", "o o", "", "==="], ["o o", "", "o o", "", "o", "      X"])
+  expect flaw_in(map_of(picture)) == "no flaw"
+}
+
+test "a support counts as neither a tube nor a row in a bundle's spacing" {
+  expect flaw_in(map_of(["o # X # ?"]))
+    == "line 1, column 4: bundle A's spacing is too wide: draw a row's tubes two columns apart"
+  expect flaw_in(map_of(["o", "===", "X", "===", "?"]))
+    == "line 1, column 4: bundle A's spacing is too wide: draw its rows on adjoining lines"
 }
