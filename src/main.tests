@@ -198,3 +198,24 @@ test "a bundle that has a blank line after each row is refused" with scenarios {
     "line 1, column 3: bundle A's spacing is too wide: draw its rows on adjoining lines",
   )
 }
+
+const one_plug = """
+    +- Bundle A inlet --+   +- Bundle A outlet -+
+  1 | o o X o o         | 1 |         o o X o o |
+    +-------------------+   +-------------------+
+
+  """
+
+test "a bundle that's framed in box-drawing characters is refused" with scenarios {
+  boxed = """
+      ┌─ Bundle B inlet ──┐   ┌─ Bundle B outlet ─┐
+    1 │ X o o o X         │ 1 │         X o o o X │
+      └───────────────────┘   └───────────────────┘
+    [plugged: 3]
+
+    """
+  expect_refusal(
+    one_plug + boxed,
+    "line 4, column 4: a frame is drawn with +, - and |, not with box-drawing characters",
+  )
+}
