@@ -109,3 +109,43 @@ test "a row needs a number" {
   expect flaw_in(one_view.replace("2 |", "{each("  ", "R2", "-2", ".2")}|"))
     == "line 4, column 3: expected a row number left of the frame"
 }
+
+const boxed_frame = "a frame is drawn with +, - and |, not with box-drawing characters"
+
+test "a title is refused between box-drawing characters, and is a note between any others" {
+  for code in 0x80..0x3000 {
+    character = Char.of(u32(code)) else continue
+    expected = if 0x2500 <= code <= 0x257f { "line 1, column 1: {boxed_frame}" } else { "no flaw" }
+    expect (code, flaw_in("{character} Bundle B inlet ─")) == (code, expected)
+    expect (code, flaw_in("─ Bundle B inlet {character}")) == (code, expected)
+  }
+}
+
+test "a boxed title is refused however it's typed, and wherever it is" {
+  title = each("Bundle B inlet", "BUNDLE 1-a.2 Outlet", "bundle  b\tin\u{200b}let")
+  (before, column) = each(("", 1), ("復水\t│ key ", 15), ("1 | é | ", 9))
+  boxed = "{before}╡{each("", "   ", "\t")}{title}{each("", "   ")}╞{each("", "═╗ note", "\r\n")}"
+  expect flaw_in(boxed) == "line 1, column {column}: {boxed_frame}"
+  expect flaw_in("{one_view}\n{boxed}") == "line 6, column {column}: {boxed_frame}"
+}
+
+test "a box that holds anything but a title is a note" {
+  note = each(
+    "│ Bundle A inlet valve │",
+    "│ see Bundle A inlet │",
+    "│ Bundle A inlet ° │",
+    "│ Bundle A │ inlet │",
+    "│ Bundle inlet │",
+    "│ Bundle # inlet │",
+    "│ Bundle A intel │",
+    "│ Pump A inlet │",
+    "│ Bundle A inlet\n│",
+    "Bundle A inlet ─►",
+  )
+  expect find_views(Page.new("{one_view}\n{note}")) == find_views(Page.new(one_view))
+}
+
+test "a frame that's only partly in box-drawing characters is told how to draw one" {
+  expect flaw_in(one_view.replace("- Bundle A inlet -", "─ Bundle A inlet ─"))
+    == "line 2, column 4: {boxed_frame}"
+}
