@@ -6,8 +6,7 @@ SPEC.md is a brief, so these were decided without an engineer to ask.
 - **When is a tube "surrounded by failures"?** Here, when more than half of its neighbors are
   plugged. A station may want a stricter or a looser rule.
 - **What do the real drawings look like?** No sample was given. Here each end view is in a titled
-  frame, tubes are two columns apart, and totals are in square brackets. A bundle that's framed with
-  box-drawing characters is taken for a note, and left out of the totals.
+  frame, tubes are two columns apart, and totals are in square brackets.
 - **Where is position 1?** Here, it's the leftmost tube of the row as seen from the inlet, and gaps
   and supports take no number. A station that numbers from the outlet, or numbers its empty holes,
   would get the wrong tube.
@@ -50,8 +49,9 @@ The map:
 - An unknown character inside a frame, or two tubes side by side with no column between, is refused.
 - A character with an accent or a stroke on it is an unknown one, so a struck-out `X` is no plug.
   Invisible characters, such as a zero-width space, are ignored and kept.
-- A frame is drawn with `+`, `-` and `|`. A divider across it is `|---|`, since `+---+` ends it.
-- A box whose title begins with `Bundle` is refused unless it's an end view.
+- A divider across a frame is `|---|`, since `+---+` ends it.
+- A `+---+` box whose title begins with `Bundle` is refused unless it's an end view.
+- A tab counts as a space in or beside a title that's between box-drawing characters.
 - A numbered row of tubes between two `|` is refused unless it's in a titled frame.
 - The views may differ in a `?`, and in which symbol draws a support.
 - Every `?` is worked out afresh in each run, so one that was drawn by hand is cleared unless its

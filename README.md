@@ -54,6 +54,9 @@ is a tab beside a comma.
 - **Views.** Each bundle has two frames, titled `Bundle NAME inlet` and `Bundle NAME outlet`. They
   can be anywhere on the page. The outlet is the inlet flipped left to right, column for column, and
   a map whose views disagree is refused.
+- **Frames** are drawn with `+`, `-` and `|`. A title is refused if the nearest character on each
+  side, apart from spaces, is a box-drawing one (U+2500 to U+257F). Other boxes, such as
+  `│ Bundle A inlet valve │`, are notes.
 - **Tubes** are `o` (sound), `X` (plugged) or `?` (sound, to inspect). They're two columns apart,
   and a staggered row is shifted by one. A wider space is a gap, and `# = | - + / \` draw supports.
 - **Spacing.** A bundle is refused if one of its rows has three or more tubes, yet no row has two
@@ -104,7 +107,8 @@ totals that equal the symbols drawn. That the drawing always passes is only test
 - That the files which are read are the ones that you named.
 - Dividing the map into lines and columns, and the list into lines.
 - Noticing an empty field in the list, or a character on the map that's struck through.
-- Finding the frames, reading their titles and row numbers, and refusing rows outside them.
+- Finding the frames, reading their titles and row numbers, and refusing rows outside them or a title
+  between box-drawing characters.
 - Refusing a bundle that's too widely spaced.
 - Finding a total that's blank or mistyped, and which bundle or view its label refers to.
 - That a good map is accepted.

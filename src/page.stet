@@ -109,6 +109,12 @@ pub fn Page.at(self, place: Place) -> u8 {
   }
 }
 
+pub fn Page.has_box_drawing_at(self, place: Place) -> Bool {
+  @at(place) == other_character
+    and @bytes.decode_char(@offsets[place.line][place.column]) is some((character, _))
+    and character is '\u{2500}'..='\u{257f}'
+}
+
 // `at`, for the sums that claims work out.
 pub spec fn Page.symbol(self, line: Int, column: Int) -> u8 {
   if 0 <= line < @lines.size and 0 <= column < @lines[line].size {

@@ -85,6 +85,14 @@ pub fn bundle_name(word: [u8]) -> Text? {
   word.upper_ascii().into_text()
 }
 
+// Returns none unless the words are just "Bundle", a name and an end.
+fn parse_title(words: [[u8]]) -> (Text, End)? {
+  [first_word, name_word, end_word] = words else return none
+  if not first_word.equals_no_case_ascii("bundle") { return none }
+  end = try End.all.first_where(end => end_word.equals_no_case_ascii(end.name))
+  (try bundle_name(name_word), end)
+}
+
 // Returns none if this isn't the top edge of an end view. `edge` is the text between two corners.
 fn read_title(edge: [u8], corner: Place) -> (Text, End)? {
   words = edge.trim_chars(title_padding).words().list()
@@ -92,12 +100,7 @@ fn read_title(edge: [u8], corner: Place) -> (Text, End)? {
     return none
   }
 
-  if words is [_, name_word, end_word]
-      and bundle_name(name_word) is some(name)
-      and End.all.first_where(end => end_word.equals_no_case_ascii(end.name)) is some(end) {
-    return (name, end)
-  }
-
+  if parse_title(words) is some(title) { return title }
   fail corner.flaw("expected a title such as \"Bundle A inlet\" or \"Bundle A outlet\"")
 }
 
@@ -196,11 +199,29 @@ fn refuse_stray_rows(page: Page, views: [View]) {
   }
 }
 
+// A bundle that's framed in box-drawing characters would pass for notes and go uncounted.
+fn refuse_boxed_titles(page: Page) {
+  for line, columns in page.lines {
+    var previous_box: Size? = none
+    for right in 0..columns.size {
+      if not page.has_box_drawing_at(Place { line, column: right }) { continue }
+      left = replace(edit previous_box, right) else continue
+      if parse_title(columns[left + 1..right].words().list()) is not none {
+        fail Place { line, column: left }.flaw(
+          "a frame is drawn with +, - and |, not with box-drawing characters"
+        )
+      }
+    }
+  }
+}
+
 // Returns them in reading order.
 pub fn find_views(page: Page) -> List<View> {
   claim if succeeds {
     every view in result { view.frame.shows(page, view.drawn) }
   }
+
+  refuse_boxed_titles(page)
 
   var views = List<View>()
   for line, columns in page.lines {
