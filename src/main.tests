@@ -219,3 +219,39 @@ test "a bundle that's framed in box-drawing characters is refused" with scenario
     "line 4, column 4: a frame is drawn with +, - and |, not with box-drawing characters",
   )
 }
+
+test "a total that has lost its colon is refused" with scenarios {
+  expect_refusal(
+    one_plug + "[A plugged 9]\n",
+    "line 4, column 1: this total has no colon: add one before its number, or put a note in ( )",
+  )
+}
+
+test "a total that has lost its closing bracket is refused" with scenarios {
+  expect_refusal(
+    one_plug + "[A plugged: 9{each("", "  [A tubes: 5]")}\n",
+    "line 4, column 1: this total has no ]: add one after its number, or put a note in ( )",
+  )
+}
+
+test "gaps, other boxes and other brackets aren't refused" with scenarios {
+  with_tool(() => {
+    write_file(
+      "map",
+      """
+          +- Bundle A inlet --+   +- Bundle A outlet -+
+        1 | o o X o o         | 1 |         o o X o o |
+        2 |  o     o     o    | 2 |    o     o     o  |
+          |                   |   |                   |
+        3 | o   o   o         | 3 |         o   o   o |
+          +-------------------+   +-------------------+
+        │ Bundle A inlet valve │  [A plugged: 1]
+        [tubes 3-5 leak] [plugged in 2019] [Note: A plugged: 9]
+
+        """,
+    )
+    expect run_command("check map") == CommandResult {
+      stdout: "Bundle A: 11 tubes, 1 plugged, 0 to inspect\nThe map is up to date.\n",
+    }
+  })
+}
