@@ -78,3 +78,49 @@ test "a number that's struck through isn't typed over" {
 test "a total that has no room is refused" {
   expect with_foot("[plugged:]") == "line 7, column 10: there's no room for 3: widen this total"
 }
+
+const no_colon = "this total has no colon: add one before its number, or put a note in ( )"
+const no_bracket = "this total has no ]: add one after its number, or put a note in ( )"
+
+fn good_label() -> Text {
+  each("", "row ", "A ", " b\t") + each("tubes", "Plugged", "SOUND", "inspect")
+}
+
+test "a total with any good label is refused once it has lost its colon" {
+  number = each("9", " 2019", "\t0 ", " 1 200", " 99999999999999999999")
+  expect with_foot("[1] [{good_label()}{number}]") == "line 7, column 5: {no_colon}"
+}
+
+test "a total with any good label is refused once it has lost its closing bracket" {
+  field = each(":", " : 9", ": see below")
+  rest = each("", "\r\n]", " [tubes: 6]", "[")
+  expect with_foot("[1] [{good_label()}{field}{rest}") == "line 7, column 5: {no_bracket}"
+}
+
+test "no total goes stale when any one character after its opening bracket is lost" {
+  total = "[{each("", "A ", "B ")}{each(Measure.all).name}: 99]"
+  lost = each(1..total.size)
+  foot = with_foot(total[..lost] + total[lost + 1..] + each("", " [tubes: 6]"))
+  expect foot.starts_with("line 7, column 1: ") or not foot.contains("9")
+}
+
+test "brackets are a note unless they begin with a good label and go on as a total does" {
+  note = each(
+    "[tubes 3-5 leak]",
+    "[plugged in 2019]",
+    "[Note: A plugged: 9]",
+    "[Note: A plugged: 9",
+    "[plugged 2019 leak]",
+    "[A plugged ]",
+    "[A plugged 9",
+    "[C plugged 9]",
+    "[C plugged: 9",
+    "[A B plugged 9]",
+    "[unplugged 9]",
+    "[row 9]",
+    "[see] plugged: 9",
+    "[[1] plugged 9]",
+    "(plugged 2019)",
+  )
+  expect with_foot(note) == note
+}
