@@ -11,9 +11,6 @@ SPEC.md is a brief, so these were decided without an engineer to ask.
   and supports take no number. A station that numbers from the outlet, or numbers its empty holes,
   would get the wrong tube.
 - **Does a support shield a tube?** Here it does: tubes with a support between them aren't neighbors.
-- **Should `[plugged 9]` be refused?** Here it's a note, as are `[Note: A plugged: 9]` and a total
-  with no `]`, so each goes stale and `check` still passes. Refusing them would also refuse a note
-  such as `[plugged 2019]`. The other way round, `[plugged: 2019]` is a total, and is typed over.
 - **Should a `?` that was drawn by hand be kept?** Here it's cleared, and reported, unless its tube
   is surrounded. Keeping it would need a symbol of its own.
 - **Whose is a `[row …]` between two bundles?** Here it's the left one's, even if it's much closer to
@@ -71,9 +68,10 @@ Totals:
 - `[row …]` belongs to the nearest view to its left, or if there's none, to its right. It always
   means that row, even if a bundle is named ROW.
 - `[words: number]` is always taken for a total, and refused if its label is unknown. So is a known
-  label that has anything but digits and spaces after its colon.
-- Other text in brackets is a note and is never refreshed, even `[plugged 4]` or
-  `[Note: A plugged: 4]`.
+  label that has anything but digits and spaces after its colon. `[plugged: 2019]` is typed over.
+- Where a total has lost its colon, spaces or tabs can be anywhere among its digits, so
+  `[plugged 1 200]` and `[tubes 3 5]` are refused too.
+- Text in brackets that's neither a total nor refused is a note, and is never refreshed.
 
 The report:
 - It gives each tube's line and column in the inlet view, and lists every tube that's to be

@@ -66,6 +66,11 @@ is a tab beside a comma.
 - **Totals** are in square brackets, and count `tubes`, `plugged`, `sound` or `inspect`.
   `[plugged:   0]` is for the whole condenser, `[A plugged:  0]` for one bundle, and
   `[row plugged: 0]` for the row beside it. Leave room: a number that doesn't fit is refused.
+- **Broken totals.** A good label is one of those four words, alone or after `row` or the name of a
+  bundle on the map. Brackets that hold just a good label and digits are refused, with or without
+  spaces, even `[plugged 2019]`. So is a `[`, a good label and a colon, with no `]` before the next
+  `[` or the end of the line. Such a note can go in `( )`. `[tubes 3-5 leak]`, `[plugged in 2019]`
+  and `[Note: A plugged: 9]` are notes.
 - **Inspection.** A sound tube gets a `?` when more than half of its neighbors are plugged, and loses
   it when they no longer are. Its neighbors are the tubes next to it in its row, and those in the
   lines above and below that are at most one column away, unless a support is between them.
@@ -110,7 +115,8 @@ totals that equal the symbols drawn. That the drawing always passes is only test
 - Finding the frames, reading their titles and row numbers, and refusing rows outside them or a title
   between box-drawing characters.
 - Refusing a bundle that's too widely spaced.
-- Finding a total that's blank or mistyped, and which bundle or view its label refers to.
+- Finding a total that's blank or mistyped or has lost its colon or `]`, and which bundle or view its
+  label refers to.
 - That a good map is accepted.
 - The report, the messages and the exit codes.
 - That a crash, a full disk or a second run never leaves a list half marked or loses another's

@@ -5,6 +5,8 @@ import ./page { Page, Place, is_plain }
 import ./tubesheet { Measure }
 import ./views { bundle_name }
 
+const digits_and_blanks = ascii_set("0123456789 \t")
+
 // Bundles are indexes into the map's list of them, and `y` is a line of that bundle's tubesheet.
 type Scope = condenser | bundle(Size) | row(bundle: Size, y: Size)
 
@@ -42,6 +44,15 @@ fn row_beside(bundles: [Bundle], place: Place) -> Scope? {
   (try candidates.min_by(((is_to_right, distance, _)) => (is_to_right, distance))).2
 }
 
+fn find_measure(word: [u8]) -> Measure? {
+  Measure.all.first_where(measure => word.equals_no_case_ascii(measure.name))
+}
+
+fn find_bundle(word: [u8], bundles: [Bundle]) -> Size? {
+  name = try bundle_name(word)
+  bundles.find_where(bundle => bundle.name == name)
+}
+
 // `words` are those of the label that come before its measure.
 fn read_scope(words: [[u8]], bundles: [Bundle], place: Place) -> Scope {
   claim if succeeds {
@@ -61,13 +72,33 @@ fn read_scope(words: [[u8]], bundles: [Bundle], place: Place) -> Scope {
     return row_beside(bundles, place) else fail place.flaw("this total isn't beside a row")
   }
 
-  if words is [word]
-      and bundle_name(word) is some(name)
-      and bundles.find_where(bundle => bundle.name == name) is some(index) {
-    return :bundle(index)
-  }
-
+  if words is [word] and find_bundle(word, bundles) is some(index) { return :bundle(index) }
   fail place.flaw("a total's label can only begin with \"row\" or with a bundle on the map")
+}
+
+// A good label is a measure, alone or after "row" or the name of a bundle on the map.
+fn is_good_label(label: [u8], bundles: [Bundle]) -> Bool {
+  match label.words().list() {
+    [measure] => find_measure(measure) is not none
+    [scope, measure] => find_measure(measure) is not none
+      and (scope.equals_no_case_ascii("row") or find_bundle(scope, bundles) is not none)
+    else => false
+  }
+}
+
+// `inside` is the text between the bracket at `place` and the one that closes it.
+fn refuse_lost_colon(inside: [u8], place: Place, bundles: [Bundle]) {
+  label = inside.trim_end_chars(digits_and_blanks)
+  if inside[label.size..].any(byte => byte.is_digit()) and is_good_label(label, bundles) {
+    fail place.flaw("this total has no colon: add one before its number, or put a note in ( )")
+  }
+}
+
+// Nothing closes the bracket at `place`. `rest` follows it, up to the next [ or the line's end.
+fn refuse_lost_bracket(rest: [u8], place: Place, bundles: [Bundle]) {
+  if rest.cut(':') is (label, some(_)) and is_good_label(label, bundles) {
+    fail place.flaw("this total has no ]: add one after its number, or put a note in ( )")
+  }
 }
 
 // A label, a colon and a number.
@@ -96,12 +127,16 @@ fn read_total(inside: [u8], place: Place, bundles: [Bundle]) -> Total? {
       and total.printed == inside[field_start..].trim().parse_digits(10)
   }
 
-  (label, some(field)) = inside.cut(':') else return none
+  (label, some(field)) = inside.cut(':') else {
+    refuse_lost_colon(inside, place, bundles)
+    return none
+  }
+
   words = label.words().list()
   last_word = try words.last()
   number = field.trim()
   printed = number.parse_digits(10)
-  measure = Measure.all.first_where(measure => last_word.equals_no_case_ascii(measure.name)) else {
+  measure = find_measure(last_word) else {
     if printed is none { return none }
     fail place.flaw("a total counts tubes, plugged, sound or inspect: put a note in ( )")
   }
@@ -173,13 +208,20 @@ pub fn find_totals(page: Page, bundles: [Bundle]) -> List<Total> {
         misses_none(totals, done, page.lines[done], page.lines[done].size)
       }
 
-      if byte == '[' { opening = column }
+      if byte == '[' and replace(edit opening, column) is some(start) {
+        refuse_lost_bracket(columns[start + 1..column], Place { line, column: start }, bundles)
+      }
+
       if byte == ']'
           and opening.take() is some(start)
           and read_total(columns[start + 1..column], Place { line, column: start }, bundles)
             is some(total) {
         totals.push(total)
       }
+    }
+
+    if opening is some(start) {
+      refuse_lost_bracket(columns[start + 1..], Place { line, column: start }, bundles)
     }
   }
 

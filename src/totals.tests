@@ -10,6 +10,9 @@ const two_bundles = """
 
   """
 
+const no_colon = "this total has no colon: add one before its number, or put a note in ( )"
+const no_bracket = "this total has no ]: add one after its number, or put a note in ( )"
+
 // Returns the map with its totals refreshed, or else the flaw.
 fn refreshed(text: Str) -> Text {
   var page = Page.new(text)
@@ -37,8 +40,9 @@ test "a total that's right is left as it was typed" {
 }
 
 test "notes aren't totals" {
-  notes = "plugged: 12 (plugged: 12) [see drawing: A4] [12] [] [: 1] ] [plugged: 12"
+  notes = "plugged: 12 (plugged: 12) [see drawing: A4] [12] [] [: 1] ]"
   expect with_foot(notes) == notes
+  expect with_foot("{notes} [plugged: 12") == "line 7, column 61: {no_bracket}"
 }
 
 fn with_margins(left: Str, middle: Str, right: Str) -> Text {
@@ -78,9 +82,6 @@ test "a number that's struck through isn't typed over" {
 test "a total that has no room is refused" {
   expect with_foot("[plugged:]") == "line 7, column 10: there's no room for 3: widen this total"
 }
-
-const no_colon = "this total has no colon: add one before its number, or put a note in ( )"
-const no_bracket = "this total has no ]: add one after its number, or put a note in ( )"
 
 fn good_label() -> Text {
   each("", "row ", "A ", " b\t") + each("tubes", "Plugged", "SOUND", "inspect")
