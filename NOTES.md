@@ -1,30 +1,21 @@
 # Notes
 
 ## Open questions
-SPEC.md is a brief, so these were decided without an engineer to ask.
-
-- **When is a tube "surrounded by failures"?** Here, when more than half of its neighbors are
-  plugged. A station may want a stricter or a looser rule.
-- **What do the real drawings look like?** No sample was given. Here each end view is in a titled
-  frame, tubes are two columns apart, and totals are in square brackets.
-- **Where is position 1?** Here, it's the leftmost tube of the row as seen from the inlet, and gaps
-  and supports take no number. A station that numbers from the outlet, or numbers its empty holes,
-  would get the wrong tube.
-- **Does a support shield a tube?** Here it does: tubes with a support between them aren't neighbors.
-- **Should a `?` that was drawn by hand be kept?** Here it's cleared, and reported, unless its tube
-  is surrounded. Keeping it would need a symbol of its own.
-- **Whose is a `[row …]` between two bundles?** Here it's the left one's, even if it's much closer to
-  the right one, or the left one has only a baffle on that line, which counts as 0.
-- **Must a list's last line be ended?** Here it needn't be, so a list that's cut short in
-  `plug A 4 10` can plug A 4 1.
+- **Is `[tubes 3 5]` a total that has lost its colon?** Here spaces can be anywhere among the digits,
+  so that `[plugged 1 200]` is refused. That refuses `[tubes 3 5]` too.
+- **Should more broken totals be refused?** `[A plugged 9`, which has lost both its colon and its `]`,
+  is a note and goes stale while `check` passes. So does `A plugged: 9]`.
+- **Should more boxed bundles be refused?** One is still a note, and left out of the totals, if its
+  title is mistyped or has a name such as `Süd`, or its box is in an old code page and not UTF-8.
 
 ## Rules that must always hold
 1. Both end views agree about every tube.
 2. Every printed total equals the marks drawn.
-3. An address that doesn't identify exactly one tube is refused.
+3. An address that doesn't identify exactly one tube is refused. Position 1 is the leftmost tube of
+   its row, as seen from the inlet.
 4. The tubes on my list are plugged or restored, and no others are.
 5. A tube is marked for inspection just when it's sound and its physical neighbors surround it with
-   plugs.
+   plugs. Surrounded means more than half of them, and a support shields a tube.
 6. No character shifts out of its column, and my notes stay as I wrote them.
 7. The map takes my whole list or none of it, even if the run is refused or cut short.
 8. An empty cell never makes another tube get marked.
@@ -33,7 +24,8 @@ SPEC.md is a brief, so these were decided without an engineer to ask.
 ## Other rules
 The list:
 - `plugged` and `restored` can stand for `plug` and `restore`, and `#` starts a comment.
-- A line ends at LF, CR LF, a lone CR, a form feed, a vertical tab, U+0085, U+2028 or U+2029.
+- A line ends at LF, CR LF, a lone CR, a form feed, a vertical tab, U+0085, U+2028 or U+2029. The
+  last line needn't be ended, so a list that's cut short in `plug A 4 10` can plug A 4 1.
 - Plugging a plugged tube or restoring a sound one is reported and isn't an error, so a list can be
   run twice.
 - A tube can be listed more than once, but not as both plugged and restored.
@@ -51,8 +43,8 @@ The map:
 - A tab counts as a space in or beside a title that's between box-drawing characters.
 - A numbered row of tubes between two `|` is refused unless it's in a titled frame.
 - The views may differ in a `?`, and in which symbol draws a support.
-- Every `?` is worked out afresh in each run, so one that was drawn by hand is cleared unless its
-  tube is surrounded.
+- Every `?` is worked out afresh in each run, so one that was drawn by hand is cleared, and reported,
+  unless its tube is surrounded.
 - A line that has only supports is no row, so a bundle of three or more rows with a baffle between
   every two is refused for its spacing. Two tubes with a support between are still two columns apart.
 - A support parts two tubes on a diagonal only if it's drawn on both sides of that diagonal.
@@ -65,12 +57,12 @@ The map:
 Totals:
 - `sound` includes the tubes that are marked `?`. A tube counts once, though it's drawn twice.
 - A total can be left blank. One that changes is aligned to the right of its brackets.
-- `[row …]` belongs to the nearest view to its left, or if there's none, to its right. It always
-  means that row, even if a bundle is named ROW.
+- `[row …]` belongs to the nearest view to its left, or if there's none, to its right. So between two
+  bundles it's the left one's, even if it's closer to the right one, or the left one has only a
+  baffle on that line, which counts as 0. It always means that row, even if a bundle is named ROW.
 - `[words: number]` is always taken for a total, and refused if its label is unknown. So is a known
   label that has anything but digits and spaces after its colon. `[plugged: 2019]` is typed over.
-- Where a total has lost its colon, spaces or tabs can be anywhere among its digits, so
-  `[plugged 1 200]` and `[tubes 3 5]` are refused too.
+- A tab counts as a space in a total that has lost its colon or its `]`.
 - Text in brackets that's neither a total nor refused is a note, and is never refreshed.
 
 The report:
