@@ -4,7 +4,7 @@
 //     1 |   o o X # o o    |
 //     2 |  o o o o#o o o   |
 //       +------------------+
-import ./page { Page, Place, is_blank }
+import ./page { Page, Place, is_blank, is_plain }
 import ./tubesheet { Cell, Line, Mark, Measure, Tubesheet }
 
 const support_symbols = ascii_set(`#=|-+/\`)
@@ -203,8 +203,8 @@ fn refuse_stray_rows(page: Page, views: [View]) {
 fn refuse_boxed_titles(page: Page) {
   for line, columns in page.lines {
     var previous_box: Size? = none
-    for right in 0..columns.size {
-      if not page.has_box_drawing_at(Place { line, column: right }) { continue }
+    for right, byte in columns {
+      if is_plain(byte) or not page.has_box_drawing_at(Place { line, column: right }) { continue }
       left = replace(edit previous_box, right) else continue
       if parse_title(columns[left + 1..right].words().list()) is not none {
         fail Place { line, column: left }.flaw(
