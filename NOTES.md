@@ -1,25 +1,28 @@
 # Notes
 
 ## Open questions
-- **Is `[tubes 3 5]` a total that has lost its colon?** Here spaces can be anywhere among the digits,
-  so that `[plugged 1 200]` is refused. That refuses `[tubes 3 5]` too.
-- **Should more broken totals be refused?** `[A plugged 9`, which has lost both its colon and its `]`,
-  is a note and goes stale while `check` passes. So does `A plugged: 9]`.
-- **Should more boxed bundles be refused?** One is still a note, and left out of the totals, if its
-  title is mistyped or has a name such as `Süd`, or its box is in an old code page and not UTF-8.
+- **Is a line that has only holes a row?** Here it needs no number. If the inlet view gives it one,
+  it's a row: its addresses are refused as holes, and so are a second row's that has that number.
+- **Should holes count in a bundle's spacing?** Here they're gaps, so a bundle whose rows are all like
+  `o . o . o` is refused as too widely spaced.
+- **Is `1 | o . o |` a note when it's in no end view?** Here it is, unless it's in a `+---+` box that
+  has a title. There it's refused, since a bundle whose titles are mistyped would go uncounted.
 
 ## Rules that must always hold
 1. Both end views agree about every tube.
 2. Every printed total equals the marks drawn.
-3. An address that doesn't identify exactly one tube is refused. Position 1 is the leftmost tube of
-   its row, as seen from the inlet.
+3. An address that doesn't identify exactly one tube is refused. Positions count a row's tubes and
+   holes from the list's side, or else the bundle's, or else the condenser's, or else `inlet-left`.
 4. The tubes on my list are plugged or restored, and no others are.
 5. A tube is marked for inspection just when it's sound and its physical neighbors surround it with
    plugs. Surrounded means more than half of them, and a support shields a tube.
-6. No character shifts out of its column, and my notes stay as I wrote them.
+6. No character shifts out of its column, and my notes, holes and numbering stay as I wrote them.
 7. The map takes my whole list or none of it, even if the run is refused or cut short.
 8. An empty cell never makes another tube get marked.
 9. A map that's refused is left byte for byte as it was.
+10. However its lines count, a list never both plugs and restores one tube.
+11. Whatever `list` prints, from any side, plugs exactly the same tubes again when it's marked on that
+    map with its plugs taken out.
 
 ## Other rules
 The list:
@@ -28,11 +31,15 @@ The list:
   last line needn't be ended, so a list that's cut short in `plug A 4 10` can plug A 4 1.
 - Plugging a plugged tube or restoring a sound one is reported and isn't an error, so a list can be
   run twice.
-- A tube can be listed more than once, but not as both plugged and restored.
+- A wrong `from` line changes no side, so the lines after it are checked from the side before it.
 
 The map:
 - A bundle's name is made of ASCII letters, digits, `-`, `_` and `.`. Case doesn't matter in names,
-  titles, labels or the list's words. It does in tube symbols.
+  titles, labels or the list's words. It does in tube symbols, and in `--from`.
+- In the search for `numbering` after a `[`, words are parted by spaces, tabs and colons, and end at
+  the next bracket. Punctuation that can't be in a name doesn't hide the word, so
+  `[numbering=inlet-left]` and `[Note: numbering, 2019]` are refused. `[re-numbering]` is a note.
+- A second setting is refused even if it gives the same side.
 - Row numbers needn't be in order. If two rows of a bundle share one, addresses in them are refused,
   and the rest of the map can still be marked.
 - An unknown character inside a frame, or two tubes side by side with no column between, is refused.
@@ -41,6 +48,8 @@ The map:
 - A divider across a frame is `|---|`, since `+---+` ends it.
 - A `+---+` box whose title begins with `Bundle` is refused unless it's an end view.
 - A tab counts as a space in or beside a title that's between box-drawing characters.
+- A bundle in such a box is a note, and left out of the totals, if its title is mistyped or has a name
+  such as `Süd`, or its box is in an old code page and not UTF-8.
 - A numbered row of tubes between two `|` is refused unless it's in a titled frame.
 - The views may differ in a `?`, and in which symbol draws a support.
 - Every `?` is worked out afresh in each run, so one that was drawn by hand is cleared, and reported,
@@ -63,9 +72,15 @@ Totals:
 - `[words: number]` is always taken for a total, and refused if its label is unknown. So is a known
   label that has anything but digits and spaces after its colon. `[plugged: 2019]` is typed over.
 - A tab counts as a space in a total that has lost its colon or its `]`.
+- A total that has lost its colon can have spaces anywhere among its digits, so `[plugged 1 200]` and
+  `[tubes 3 5]` are refused.
+- `[A plugged 9`, which has lost both its colon and its `]`, is a note. So is `A plugged: 9]`.
 - Text in brackets that's neither a total nor refused is a note, and is never refreshed.
 
 The report:
 - It gives each tube's line and column in the inlet view, and lists every tube that's to be
   inspected, whether or not this run flagged it.
 - It lists each tube and total that changed, even if only the outlet view did.
+- `(listed as 3)` goes by a tube's first mention alone.
+- When `list` refuses a repeated row, it gives the line in the inlet view of the first tube that it
+  couldn't print.
