@@ -43,7 +43,7 @@ plug A 4 5
 restore A 7 5
 ```
 Each line has `plug` or `restore`, a bundle, a row and a position, with spaces, a tab or a comma
-between them. Positions count a row's tubes from 1, from the left of the **inlet** view. Gaps and
+between them. Positions count a row's tubes and holes from 1, from the left of the **inlet** view. Gaps and
 supports aren't counted. If any line is wrong, every wrong line is reported and the map isn't changed.
 
 Two commas or two tabs with only spaces between them are an empty field, which is refused, so line a
@@ -59,6 +59,9 @@ is a tab beside a comma.
   `│ Bundle A inlet valve │`, are notes.
 - **Tubes** are `o` (sound), `X` (plugged) or `?` (sound, to inspect). They're two columns apart,
   and a staggered row is shifted by one. A wider space is a gap, and `# = | - + / \` draw supports.
+- **Holes.** A `.` is a hole with no tube. It takes a position, and an address that names it is
+  refused. Both views have to have it, and it can't be right beside a tube or another hole. Otherwise
+  it's a gap: it's in no total, it's nobody's neighbor and it shields nothing.
 - **Spacing.** A bundle is refused if one of its rows has three or more tubes, yet no row has two
   that are two columns apart. So is one that has three or more rows of tubes, yet no two on adjoining
   lines. Each bundle is judged alone, and in any other, wide spaces and blank lines are gaps.

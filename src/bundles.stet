@@ -52,6 +52,7 @@ pub spec fn Bundle.is_shown_on(self, page: Page) -> Bool {
 table describe(cell: Cell) -> Str {
   :gap            => "a gap"
   :support        => "a support"
+  :hole           => "a hole"
   :tube(:plugged) => "a plugged tube"
   :tube(_)        => "a sound tube"
 }

@@ -76,3 +76,16 @@ test "a support counts as neither a tube nor a row in a bundle's spacing" {
   expect flaw_in(map_of(["o", "===", "X", "===", "?"]))
     == "line 1, column 4: bundle A's spacing is too wide: draw its rows on adjoining lines"
 }
+
+test "both views have to have a hole" {
+  expect flaw_in(two_views.replace("o X # o  ", "o X # o ."))
+    == "line 2, column 13: the inlet view has a hole, but the outlet view has a gap at line 2, column 38"
+  expect flaw_in(two_views.replace("o # X o", "o # X ."))
+    == "line 2, column 5: the inlet view has a sound tube, but the outlet view has a hole at line 2, column 46"
+}
+
+test "a hole is a gap in a bundle's spacing" {
+  expect flaw_in(map_of(["o . o . o"])).contains("spacing is too wide")
+  expect flaw_in(map_of(["o", ".", "o", ".", "o"])).contains("spacing is too wide")
+  expect flaw_in(map_of(["o   .   o", "", ".", "", "o"])) == "no flaw"
+}

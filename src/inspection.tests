@@ -49,3 +49,9 @@ test "a support parts tubes, unless it only stands nearby" {
   expect_marks(["X#", " ?"])
   expect_marks(["#X#", "#?#"])
 }
+
+test "a hole is nobody's neighbor, and no shield" {
+  expect_marks([". ? X", " . ."])
+  expect_marks(["X . o"])
+  expect_marks(["X.", ".?"])
+}

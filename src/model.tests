@@ -13,6 +13,7 @@ table Hole | symbol: Str {
   plugged  | "X"
   inspect  | "?"
   empty    | " "
+  numbered | "."
   tie_rod  | "#"
 }
 
@@ -46,6 +47,8 @@ table LineEnd | text: Str {
 }
 
 fn is_tube(hole: Hole) -> Bool { hole is :sound | :plugged | :inspect }
+
+fn is_numbered(hole: Hole) -> Bool { hole is not :empty | :tie_rod }
 
 fn Model.number(self, row: Int) -> Int {
   match @numbering {
@@ -179,16 +182,17 @@ fn Entry.bundle(self) -> Size {
   if @is_in_second_bundle { 1 } else { 0 }
 }
 
-// The row and the hole that it names. A line with no tubes isn't a row, whatever is beside it.
+// The row and the hole that it names. A line with no positions isn't a row, whatever is beside it.
 fn Entry.hole(self, models: [Model; 2]) -> (Int, Int)? {
   model = models[@bundle()]
   rows = List
     .filled_by(row_count, row => row)
-    .filter(row => model.number(row) == @row and model.holes[row].any(is_tube))
+    .filter(row => model.number(row) == @row and model.holes[row].any(is_numbered))
   [row] = rows else return none
-  tubes =
-    List.filled_by(holes_per_row, hole => hole).filter(hole => is_tube(model.holes[row][hole]))
-  (row, try tubes.get(@position - 1))
+  numbered =
+    List.filled_by(holes_per_row, hole => hole).filter(hole => is_numbered(model.holes[row][hole]))
+  hole = try numbered.get(@position - 1)
+  if is_tube(model.holes[row][hole]) { (row, hole) } else { none }
 }
 
 fn list_of(entries: [Entry]) -> Text { entries.map(entry => entry.text()).join("") }

@@ -136,7 +136,8 @@ fn find_tube(bundles: [Bundle], address: Address) -> Tube {
     reason = match miss {
       :no_such_row => "the bundle has no row {address.row}"
       :repeated_row => "more than one row is numbered {address.row}"
-      :no_such_position(tube_count) => "the row's positions are 1 to {tube_count}"
+      :no_such_position(count) => "the row's positions are 1 to {count}"
+      :hole => "that's a hole with no tube"
     }
 
     fail BadLine { reason: "{address}: {reason}" }

@@ -3,6 +3,7 @@ import ./tubesheet { Cell, Line, Mark, Tubesheet }
 
 fn cell_for(symbol: u8) -> Cell {
   if Mark.all.first_where(mark => mark.symbol == symbol) is some(mark) { return :tube(mark) }
+  if symbol == '.' { return :hole }
   if symbol == ' ' { :gap } else { :support }
 }
 

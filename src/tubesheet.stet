@@ -7,20 +7,23 @@ pub table Mark | symbol: u8 {
   inspect      | '?'
 }
 
-pub type Cell = gap | support | tube(Mark)
+// A hole has no tube. It takes a position in its row, and is otherwise a gap.
+pub type Cell = gap | support | hole | tube(Mark)
 
 // Counts down and across from the top left cell. It may be off the tubesheet.
 pub data Spot { y: Int, x: Int }
 
-// A line that has no tubes has no row number.
+// A line that has tubes has a row number, and one that has only holes may have.
 pub data Line { row: Int?, cells: List<Cell> }
 
 pub data Tubesheet { lines: List<Line> }
 
 // Why a row and a position don't identify exactly one tube.
-pub type Miss = no_such_row | repeated_row | no_such_position(tube_count: Int)
+pub type Miss = no_such_row | repeated_row | no_such_position(position_count: Int) | hole
 
 pub fn Cell.is_tube(self) -> Bool { self is :tube(_) }
+
+pub fn Cell.has_position(self) -> Bool { self is :tube(_) | :hole }
 
 pub fn Cell.is_plugged(self) -> Bool { self is :tube(:plugged) }
 
@@ -33,16 +36,17 @@ pub fn Tubesheet.at(self, spot: Spot) -> Cell {
   }
 }
 
-// Positions count from 1, and only tubes have one.
+// Positions count from 1, and only tubes and holes have one.
 spec fn is_at_position(cells: [Cell], x: Int, position: Int) -> Bool {
   0 <= x < cells.size
-    and cells[x] is :tube(_)
-    and cells[..x].count(cell => cell is :tube(_)) == position - 1
+    and cells[x] is :tube(_) | :hole
+    and cells[..x].count(cell => cell is :tube(_) | :hole) == position - 1
 }
 
 pub spec fn has_address(sheet: Tubesheet, spot: Spot, row: Int, position: Int) -> Bool {
   0 <= spot.y < sheet.lines.size
     and sheet.lines[spot.y].row == row
+    and sheet.at(spot) is :tube(_)
     and is_at_position(sheet.lines[spot.y].cells, spot.x, position)
 }
 
@@ -58,11 +62,11 @@ fn Line.find_position(self, position: Int) -> Size? {
   claim every x in 0..@cells.size { is_at_position(@cells, x, position) == (result == x) }
   claim if result is some(x) { x < @cells.size }
 
-  var tubes_passed = 0
+  var passed = 0
   for x, cell in @cells {
-    if cell.is_tube() {
-      tubes_passed += 1
-      if tubes_passed == position { return x }
+    if cell.has_position() {
+      passed += 1
+      if passed == position { return x }
     }
   }
 
@@ -89,8 +93,9 @@ pub fn Tubesheet.locate(self, row: Int, position: Int) -> Spot {
 
   line = @lines[y]
   x = line.find_position(position)
-    else fail Miss.no_such_position(line.cells.count(cell => cell.is_tube()))
+    else fail Miss.no_such_position(line.cells.count(cell => cell.has_position()))
 
+  if line.cells[x] is :hole { fail Miss.hole }
   Spot { y, x }
 }
 
@@ -136,5 +141,5 @@ pub fn Tubesheet.address_of(self, spot: Spot) -> (Int, Int) {
 
   line = @lines[spot.y]
   row = line.row else panic("a line that has a tube has a row number")
-  (row, line.cells[..spot.x + 1].count(cell => cell.is_tube()))
+  (row, line.cells[..spot.x + 1].count(cell => cell.has_position()))
 }

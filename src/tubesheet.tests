@@ -28,3 +28,11 @@ test "a row number that's used twice is refused, even if only one of the rows is
   expect sheet.locate(1, each(1, 2)) fails :repeated_row
   expect sheet.locate(2, 1) == Spot { y: 1, x: 0 }
 }
+
+test "a hole takes a position, but can't be addressed" {
+  sheet = sheet_of([". o . X .", ". ."])
+  expect sheet.locate(1, 4) == Spot { y: 0, x: 6 }
+  expect sheet.locate(1, each(1, 3, 5)) fails :hole
+  expect sheet.locate(2, 2) fails :hole
+  expect sheet.locate(1, 6) fails :no_such_position(5)
+}

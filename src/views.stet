@@ -8,6 +8,7 @@ import ./page { Page, Place, is_blank, is_plain }
 import ./tubesheet { Cell, Line, Mark, Measure, Tubesheet }
 
 const support_symbols = ascii_set(`#=|-+/\`)
+const hole_symbol: u8 = '.'
 const title_padding = ascii_set("- ")
 
 pub type End = inlet | outlet
@@ -29,6 +30,7 @@ pub spec fn stands_for(symbol: u8, cell: Cell) -> Bool {
   match cell {
     :gap => symbol is ' ' | '\t'
     :support => symbol is '#' | '=' | '|' | '-' | '+' | '/' | '\\'
+    :hole => symbol == '.'
     :tube(:sound) => symbol == 'o'
     :tube(:plugged) => symbol == 'X'
     :tube(:inspect) => symbol == '?'
@@ -136,13 +138,15 @@ fn cell_for(symbol: u8) -> Cell? {
 
   if is_blank(symbol) { return :gap }
   if support_symbols.has(symbol) { return :support }
+  if symbol == hole_symbol { return :hole }
   :tube(try Mark.all.first_where(mark => mark.symbol == symbol))
 }
 
 // Skipping an unknown character would renumber the rest of its row, if it was meant as a tube.
 fn read_cell(page: Page, place: Place) -> Cell {
-  cell_for(page.at(place))
-    else fail place.flaw(`expected a tube (o X ?), a support (# = | - + / \) or a space`)
+  cell_for(page.at(place)) else fail place.flaw(
+    `expected a tube (o X ?), a hole (.), a support (# = | - + / \) or a space`
+  )
 }
 
 // The row number is the last word before the frame's left side.
@@ -159,24 +163,43 @@ fn read_line(page: Page, frame: Frame, line: Size) -> Line {
   for column in frame.left..frame.left + frame.width {
     place = Place { line, column }
     cell = read_cell(page, place)
-    if cell.is_tube() and cells.last() is some(:tube(_)) {
-      fail place.flaw("tubes in a row have to be at least two columns apart")
+    if cell.has_position() and cells.last() is some(previous) and previous.has_position() {
+      fail place.flaw("tubes and holes in a row have to be at least two columns apart")
     }
 
     cells.push(cell)
   }
 
-  if not cells.any(cell => cell.is_tube()) { return Line { row: none, cells } }
+  if not cells.any(cell => cell.has_position()) { return Line { row: none, cells } }
   side = Place { line, column: frame.left - 1 }
-  row = row_number(page, side) else fail side.flaw("expected a row number left of the frame")
+  row = row_number(page, side)
+  if row is none and cells.any(cell => cell.is_tube()) {
+    fail side.flaw("expected a row number left of the frame")
+  }
+
   Line { row, cells }
 }
 
-// Whether the | at `side` has a number before it, and then tubes up to another |.
+// Whether the | at `side` leads up to a corner, and the edge from that corner has words in it.
+fn is_in_titled_box(page: Page, side: Place) -> Bool {
+  var top = side
+  while top.line > 0 and page.at(top) == '|' { top.line -= 1 }
+  page.at(top) == '+'
+    and page.lines[top.line][top.column + 1..].cut('+') is (edge, some(_))
+    and edge.any(byte => byte.is_letter())
+}
+
+// Whether the | at `side` has tubes after it, up to another |. A dot is only a hole in what might
+// be meant as a frame, and elsewhere it's part of a note.
 fn starts_a_row(page: Page, side: Place) -> Bool {
-  if row_number(page, side) is none { return false }
   rest = page.lines[side.line][side.column + 1..]
-  drawing = rest[..rest.find_where(byte => cell_for(byte) is none) else rest.size]
+  symbols = rest[..rest.find_where(byte => cell_for(byte) is none) else rest.size]
+  drawing = if symbols.find(hole_symbol) is some(dot) and not is_in_titled_box(page, side) {
+    symbols[..dot]
+  } else {
+    symbols
+  }
+
   other_side = drawing.find_last('|') else return false
   drawing[..other_side].any(byte => cell_for(byte) is some(:tube(_)))
 }
@@ -191,8 +214,9 @@ fn refuse_stray_rows(page: Page, views: [View]) {
     for column, byte in columns {
       side = Place { line, column }
       if byte == '|'
-          and starts_a_row(page, side)
-          and not views.any(view => view.frame.has_left_side_at(side)) {
+          and row_number(page, side) is not none
+          and not views.any(view => view.frame.has_left_side_at(side))
+          and starts_a_row(page, side) {
         fail side.flaw("this row isn't in a frame with a title such as +- Bundle A inlet -+")
       }
     }

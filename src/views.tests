@@ -92,17 +92,46 @@ test "a broken frame is refused" {
 
 test "a character that might be a mistyped tube is refused" {
   expect flaw_in(one_view.replace("o X #", "o {each("x", "O", "0", "ö", "*")} #"))
-    == `line 3, column 7: expected a tube (o X ?), a support (# = | - + / \) or a space`
+    == `line 3, column 7: expected a tube (o X ?), a hole (.), a support (# = | - + / \) or a space`
 }
 
 test "a tube that's struck through is refused" {
   expect flaw_in(one_view.replace("o X #", "o {each("X\u{336}", "o\u{338}")} #"))
-    == `line 3, column 7: expected a tube (o X ?), a support (# = | - + / \) or a space`
+    == `line 3, column 7: expected a tube (o X ?), a hole (.), a support (# = | - + / \) or a space`
 }
 
 test "tubes that touch are refused" {
   expect flaw_in(one_view.replace("o X #", "oX  #"))
-    == "line 3, column 6: tubes in a row have to be at least two columns apart"
+    == "line 3, column 6: tubes and holes in a row have to be at least two columns apart"
+}
+
+test "a hole that touches a tube or another hole is refused" {
+  expect flaw_in(one_view.replace("o X #", "{each("o.", ".X", "..")}  #"))
+    == "line 3, column 6: tubes and holes in a row have to be at least two columns apart"
+  expect flaw_in(one_view.replace("o X #", "o|.# ")) == "no flaw"
+}
+
+test "a line that has only holes keeps its number, but needs none" {
+  (margin, row) = each(("2 ", some(2)), ("  ", none))
+  views = find_views(Page.new(one_view.replace("2 |o o o|o", "{margin}|. . .|.")))
+  expect views[0].drawn.lines[1].row == row
+}
+
+test "rows under a mistyped title are refused, though each has a hole" {
+  map = one_view.replace("o X #", ". X #").replace("|o o o", "|o . o")
+  expect flaw_in(
+    map.replace("- Bundle A inlet -", each("- Bundel A inlet -", "= Bundle A inlet ="))
+  ) == "line 3, column 3: this row isn't in a frame with a title such as +- Bundle A inlet -+"
+}
+
+test "dots in a note or a table aren't holes" {
+  note = each(
+    "1 | o . o |",
+    "2019 | X... |",
+    "+---+---+---+ leaks\n| 3 | . | X |\n+---+---+---+",
+    "  +- Key -+\n1 | . . . |\n  +-------+",
+  )
+  expect flaw_in(each("{note}\n{one_view}", "{one_view}\n{note}")) == "no flaw"
 }
 
 test "a row needs a number" {
