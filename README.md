@@ -43,7 +43,7 @@ plug A 4 5
 restore A 7 5
 ```
 Each line has `plug` or `restore`, a bundle, a row and a position, with spaces, a tab or a comma
-between them. Positions count a row's tubes and holes from 1, from the left of the **inlet** view. Gaps and
+between them. Positions count a row's tubes and holes from 1, in the map's numbering. Gaps and
 supports aren't counted. If any line is wrong, every wrong line is reported and the map isn't changed.
 
 Two commas or two tabs with only spaces between them are an empty field, which is refused, so line a
@@ -66,6 +66,11 @@ is a tab beside a comma.
   that are two columns apart. So is one that has three or more rows of tubes, yet no two on adjoining
   lines. Each bundle is judged alone, and in any other, wide spaces and blank lines are gaps.
 - **Rows** have their number to the left of the frame, in both views.
+- **Numbering.** A *side* is `inlet-left`, `inlet-right`, `outlet-left` or `outlet-right`: where a
+  row's position 1 is drawn in that view. So `outlet-left` counts as `inlet-right` does.
+  `[numbering: SIDE]`, anywhere outside the frames, sets the whole condenser's. `[B numbering: SIDE]`
+  sets one bundle's, and wins. Otherwise it's `inlet-left`. An unknown side or bundle is refused, and
+  so is a second setting, or any other `[` whose first or second word is `numbering`.
 - **Totals** are in square brackets, and count `tubes`, `plugged`, `sound` or `inspect`.
   `[plugged:   0]` is for the whole condenser, `[A plugged:  0]` for one bundle, and
   `[row plugged: 0]` for the row beside it. Leave room: a number that doesn't fit is refused.

@@ -1,9 +1,15 @@
 // Joins each bundle's two end views into one tubesheet, and draws both views from it.
+import ./numbering { find_settings, numbering_of }
 import ./page { Flaw, Page, Place }
+import ./sides { Side }
 import ./tubesheet { Cell, Spot, Tubesheet }
 import ./views { End, Frame, View, find_views, stands_for }
 
-pub data Bundle { name: Text, inlet: Frame, outlet: Frame, sheet: Tubesheet }
+// `numbering` is none unless the map sets it, for this bundle or for the whole condenser.
+pub data Bundle { name: Text, inlet: Frame, outlet: Frame, sheet: Tubesheet, numbering: Side? }
+
+// The side that the map counts this bundle's positions from.
+pub fn Bundle.side(self) -> Side { @numbering else :inlet_left }
 
 // Where a spot is drawn in one of the views. The outlet is the inlet flipped left to right.
 pub fn Bundle.place(self, end: End, spot: Spot) -> Place {
@@ -58,7 +64,7 @@ table describe(cell: Cell) -> Str {
 }
 
 // Refuses views that disagree, since nothing says which of them is right.
-fn join(inlet: View, outlet: View) -> Bundle {
+fn join(inlet: View, outlet: View, numbering: Side?) -> Bundle {
   claim if succeeds {
     result.name == inlet.bundle and result.inlet == inlet.frame and result.outlet == outlet.frame
   }
@@ -82,6 +88,7 @@ fn join(inlet: View, outlet: View) -> Bundle {
     inlet: inlet.frame,
     outlet: outlet.frame,
     sheet: inlet.drawn,
+    numbering,
   }
 
   for y, line in inlet.drawn.lines {
@@ -164,6 +171,7 @@ pub fn read_bundles(page: Page) -> List<Bundle> {
     fail Flaw { message: "no frame has a title such as +- Bundle A inlet -+" }
   }
 
+  settings = find_settings(page, views.map((_, view) => view.bundle))
   var bundles = List<Bundle>()
   for (name, end), view in views {
     invariant has_distinct_names(bundles)
@@ -179,7 +187,7 @@ pub fn read_bundles(page: Page) -> List<Bundle> {
     other_end: End = if end == :inlet { :outlet } else { :inlet }
     twin = views.get((name, other_end))
       else fail view.frame.corner().flaw("bundle {name} has no {other_end} view")
-    if end == :inlet { bundles.push(join(view, twin)) }
+    if end == :inlet { bundles.push(join(view, twin, numbering_of(name, settings))) }
   }
 
   for bundle in bundles { refuse_wide_spacing(bundle) }

@@ -255,3 +255,50 @@ test "gaps, other boxes and other brackets aren't refused" with scenarios {
     }
   })
 }
+
+const unit_3 = """
+  UNIT 3  [numbering: outlet-left]
+    +- Bundle A inlet ----+    +- Bundle A outlet ---+
+  1 | o o o o o           |  1 |           o o o o o |
+  2 |o X o o o o          |  2 |          o o o o X o|
+  3 | o o o o o           |  3 |           o o o o o |
+    +---------------------+    +---------------------+
+  [plugged:  1]  [inspect:  0]
+
+  """
+
+const unit_3_list = "plug A 1 1\nplug A 2 2\nplug A 3 1\nrestore A 2 5\n"
+
+test "a list and its report count from the map's side" with scenarios {
+  with_tool(() => {
+    write_file("map", unit_3)
+    expect run_command("mark map -", input: unit_3_list) == CommandResult {
+      stdout: """
+        plugged   A 1 1   line 3, column 13
+        plugged   A 2 2   line 4, column 12
+        plugged   A 3 1   line 5, column 13
+        restored  A 2 5   line 4, column 6
+        inspect   A 2 1   line 4, column 14
+        total     1 -> 3  line 7, column 10
+        total     0 -> 1  line 7, column 25
+        Bundle A: 16 tubes, 3 plugged, 1 to inspect, numbered from outlet-left
+        The map is saved.
+
+        """,
+    }
+  })
+}
+
+test "a numbering that has lost its colon is refused" with scenarios {
+  expect_refusal(
+    "UNIT 6  [A numbering outlet-left]\n" + two_rows,
+    "line 1, column 9: expected [numbering: SIDE] or [BUNDLE numbering: SIDE]: put a note in ( )",
+  )
+}
+
+test "a numbering whose side is a number isn't taken for a total" with scenarios {
+  expect_refusal(
+    "[numbering: 1]\n" + two_rows,
+    "line 1, column 1: a numbering's side is inlet-left, inlet-right, outlet-left or outlet-right",
+  )
+}

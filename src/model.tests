@@ -28,7 +28,14 @@ type Position = Int where 1 <= it <= holes_per_row
 // With `repeated`, the first of its rows has the number of the second.
 type Numbering = downward | upward | repeated(Row, Row)
 
+data Side { is_outlet: Bool, is_right: Bool }
+
+fn Side.text(self) -> Text {
+  "{if @is_outlet { "outlet" } else { "inlet" }}-{if @is_right { "right" } else { "left" }}"
+}
+
 data Model {
+  side: Side?,
   layout: Layout,
   arrangement: Arrangement,
   numbering: Numbering,
@@ -124,6 +131,10 @@ fn Model.count(self, kind: Hole) -> Int { @holes.sum(row => row.count(hole => ho
 
 fn total(label: Str, value: Int) -> Text { "[{label}:{"{value}".pad_start(3)}]" }
 
+fn setting(label: Str, side: Side?) -> Text {
+  if side is some(chosen) { "[{label}: {chosen.text()}]" } else { "" }
+}
+
 fn Model.draw_row(self, row: Int) -> Text {
   var text = " ".repeat(@indent(row))
   for index, hole in @holes[row] {
@@ -166,12 +177,14 @@ fn Model.draw(self, name: Str) -> Text {
   "{lines.join("\n")}\n"
     + total("{name} sound", @count(:sound) + @count(:inspect))
     + total("{name} inspect", @count(:inspect))
+    + setting("{name} numbering", @side)
 }
 
-fn draw(models: [Model; 2], line_end: LineEnd) -> Text {
+fn draw(models: [Model; 2], condenser_side: Side?, line_end: LineEnd) -> Text {
   plugged = total("plugged", models.sum(model => model.count(:plugged)))
   tubes = total("tubes", models.sum(model => model.holes.sum(row => row.count(is_tube))))
-  "{plugged}{tubes}\n{models[0].draw("A")}\n{models[1].draw("B")}\n".replace("\n", line_end.text)
+  heading = plugged + tubes + setting("numbering", condenser_side)
+  "{heading}\n{models[0].draw("A")}\n{models[1].draw("B")}\n".replace("\n", line_end.text)
 }
 
 fn Entry.text(self) -> Text {
@@ -183,14 +196,19 @@ fn Entry.bundle(self) -> Size {
 }
 
 // The row and the hole that it names. A line with no positions isn't a row, whatever is beside it.
-fn Entry.hole(self, models: [Model; 2]) -> (Int, Int)? {
+fn Entry.hole(self, models: [Model; 2], condenser_side: Side?) -> (Int, Int)? {
   model = models[@bundle()]
   rows = List
     .filled_by(row_count, row => row)
     .filter(row => model.number(row) == @row and model.holes[row].any(is_numbered))
   [row] = rows else return none
-  numbered =
+  var numbered =
     List.filled_by(holes_per_row, hole => hole).filter(hole => is_numbered(model.holes[row][hole]))
+  if (model.side else condenser_side) is some(side) {
+    if side.is_outlet { numbered.reverse() }
+    if side.is_right { numbered.reverse() }
+  }
+
   hole = try numbered.get(@position - 1)
   if is_tube(model.holes[row][hole]) { (row, hole) } else { none }
 }
@@ -211,8 +229,13 @@ fn flaw_in(map: Str, list: Str) -> Text {
   "no flaw"
 }
 
-test "a run matches the model" (models: [Model; 2], entries: List<Entry>, line_end: LineEnd) {
-  map = draw(models, line_end)
+test "a run matches the model" (
+  models: [Model; 2],
+  side: Side?,
+  entries: List<Entry>,
+  line_end: LineEnd,
+) {
+  map = draw(models, side, line_end)
   if models.find_where(model => model.is_widely_spaced()) is some(index) {
     expect flaw_in(map, list_of(entries)).contains("bundle {["A", "B"][index]}'s spacing")
     return
@@ -221,7 +244,7 @@ test "a run matches the model" (models: [Model; 2], entries: List<Entry>, line_e
   var expected = models, accepted = List<Entry>(), refused = List<Text>()
   for index, entry in entries {
     is_contradiction = accepted.has(Entry { ..entry, is_plug: not entry.is_plug })
-    if not is_contradiction and entry.hole(models) is some((row, hole)) {
+    if not is_contradiction and entry.hole(models, side) is some((row, hole)) {
       expected[entry.bundle()].holes[row][hole] = if entry.is_plug { :plugged } else { :sound }
       accepted.push(entry)
     } else {
@@ -233,5 +256,5 @@ test "a run matches the model" (models: [Model; 2], entries: List<Entry>, line_e
   expect refused_lines(map, list_of(entries)) == refused
 
   for edit model in expected { model.inspect() }
-  expect mark(map, list_of(accepted)).map.utf8_lossy() == draw(expected, line_end)
+  expect mark(map, list_of(accepted)).map.utf8_lossy() == draw(expected, side, line_end)
 }

@@ -116,7 +116,13 @@ pub fn read_entries(list: [u8]) -> List<Entry> {
 pub spec fn Address.names(self, tube: Tube, bundles: [Bundle]) -> Bool {
   tube.bundle < bundles.size
     and bundles[tube.bundle].name == @bundle
-    and has_address(bundles[tube.bundle].sheet, tube.spot, @row, @position)
+    and has_address(
+      bundles[tube.bundle].sheet,
+      tube.spot,
+      @row,
+      @position,
+      bundles[tube.bundle].side(),
+    )
     and not is_repeated(bundles[tube.bundle].sheet, @row)
 }
 
@@ -132,7 +138,8 @@ fn find_tube(bundles: [Bundle], address: Address) -> Tube {
   bundle = bundles.find_where(bundle => bundle.name == address.bundle)
     else fail BadLine { reason: "{address}: the map has no bundle {address.bundle}" }
 
-  spot = bundles[bundle].sheet.locate(address.row, address.position) catch miss {
+  side = bundles[bundle].side()
+  spot = bundles[bundle].sheet.locate(address.row, address.position, side) catch miss {
     reason = match miss {
       :no_such_row => "the bundle has no row {address.row}"
       :repeated_row => "more than one row is numbered {address.row}"

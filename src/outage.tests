@@ -4,7 +4,7 @@ import ./views { Frame }
 
 fn bundle_of(name: Str, picture: [Str]) -> Bundle {
   frame = Frame { top: 1, left: 1, height: picture.size, width: picture[0].size }
-  Bundle { name, inlet: frame, outlet: frame, sheet: sheet_of(picture) }
+  Bundle { name, inlet: frame, outlet: frame, sheet: sheet_of(picture), numbering: none }
 }
 
 fn two_bundles() -> List<Bundle> {

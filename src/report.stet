@@ -5,9 +5,9 @@ import ./marking { Marking }
 import ./outage { Address, Order }
 import ./tubesheet { Cell, Spot }
 
-// The place is the one in the inlet view.
+// The address is in the map's numbering, and the place is the one in the inlet view.
 fn tube_row(status: Str, bundle: Bundle, spot: Spot) -> List<Text> {
-  (row, position) = bundle.sheet.address_of(spot)
+  (row, position) = bundle.sheet.address_of(spot, bundle.side())
   [status, "{Address { bundle: bundle.name, row, position }}", "{bundle.place(:inlet, spot)}"]
 }
 
@@ -64,7 +64,9 @@ pub fn report(marking: Marking) -> Text {
   for bundle in marking.after {
     sheet = bundle.sheet
     text.add("Bundle {bundle.name}: {sheet.count(:tubes).with_noun("tube", "tubes")}, ")
-    text.add("{sheet.count(:plugged)} plugged, {sheet.count(:inspect)} to inspect\n")
+    text.add("{sheet.count(:plugged)} plugged, {sheet.count(:inspect)} to inspect")
+    if bundle.numbering is some(side) { text.add(", numbered from {side.label}") }
+    text.add("\n")
   }
 
   text

@@ -1,5 +1,6 @@
 // The layout of one bundle's tubes, and the state of each. There's one tubesheet for both end
 // views, laid out as it's seen from the inlet.
+import ./sides { Side }
 
 pub table Mark | symbol: u8 {
   sound        | 'o'
@@ -37,17 +38,20 @@ pub fn Tubesheet.at(self, spot: Spot) -> Cell {
 }
 
 // Positions count from 1, and only tubes and holes have one.
-spec fn is_at_position(cells: [Cell], x: Int, position: Int) -> Bool {
+spec fn is_at_position(cells: [Cell], x: Int, position: Int, side: Side) -> Bool {
   0 <= x < cells.size
     and cells[x] is :tube(_) | :hole
-    and cells[..x].count(cell => cell is :tube(_) | :hole) == position - 1
+    and position - 1 == match side {
+      :inlet_left | :outlet_right => cells[..x].count(cell => cell is :tube(_) | :hole)
+      :inlet_right | :outlet_left => cells[x + 1..].count(cell => cell is :tube(_) | :hole)
+    }
 }
 
-pub spec fn has_address(sheet: Tubesheet, spot: Spot, row: Int, position: Int) -> Bool {
+pub spec fn has_address(sheet: Tubesheet, spot: Spot, row: Int, position: Int, side: Side) -> Bool {
   0 <= spot.y < sheet.lines.size
     and sheet.lines[spot.y].row == row
     and sheet.at(spot) is :tube(_)
-    and is_at_position(sheet.lines[spot.y].cells, spot.x, position)
+    and is_at_position(sheet.lines[spot.y].cells, spot.x, position, side)
 }
 
 pub spec fn is_repeated(sheet: Tubesheet, row: Int) -> Bool {
@@ -58,13 +62,14 @@ pub spec fn is_repeated(sheet: Tubesheet, row: Int) -> Bool {
   }
 }
 
-fn Line.find_position(self, position: Int) -> Size? {
-  claim every x in 0..@cells.size { is_at_position(@cells, x, position) == (result == x) }
+fn Line.find_position(self, position: Int, side: Side) -> Size? {
+  claim every x in 0..@cells.size { is_at_position(@cells, x, position, side) == (result == x) }
   claim if result is some(x) { x < @cells.size }
 
   var passed = 0
-  for x, cell in @cells {
-    if cell.has_position() {
+  for step in 0..@cells.size {
+    x = if side.starts_at_inlet_left { step } else { @cells.size - 1 - step }
+    if @cells[x].has_position() {
       passed += 1
       if passed == position { return x }
     }
@@ -73,26 +78,26 @@ fn Line.find_position(self, position: Int) -> Size? {
   none
 }
 
-pub fn Tubesheet.locate(self, row: Int, position: Int) -> Spot {
+pub fn Tubesheet.locate(self, row: Int, position: Int, side: Side) -> Spot {
   // The tube that's found has this address, and no other tube does.
-  claim if succeeds { has_address(self, result, row, position) }
+  claim if succeeds { has_address(self, result, row, position, side) }
   claim if succeeds {
     every spot: Spot {
-      if has_address(self, spot, row, position) { spot == result }
+      if has_address(self, spot, row, position, side) { spot == result }
     }
   }
 
   // An address is refused just when no tube has it, or two rows have its number.
   claim if is_repeated(self, row) { fails }
   claim if fails and not is_repeated(self, row) {
-    every spot: Spot { not has_address(self, spot, row, position) }
+    every spot: Spot { not has_address(self, spot, row, position, side) }
   }
 
   y = @lines.find_where(line => line.row == row) else fail Miss.no_such_row
   if @lines[y + 1..].any(line => line.row == row) { fail Miss.repeated_row }
 
   line = @lines[y]
-  x = line.find_position(position)
+  x = line.find_position(position, side)
     else fail Miss.no_such_position(line.cells.count(cell => cell.has_position()))
 
   if line.cells[x] is :hole { fail Miss.hole }
@@ -135,11 +140,12 @@ pub fn Tubesheet.has_widely_spaced_rows(self) -> Bool {
 }
 
 // The row and the position of the tube at `spot`.
-pub fn Tubesheet.address_of(self, spot: Spot) -> (Int, Int) {
+pub fn Tubesheet.address_of(self, spot: Spot, side: Side) -> (Int, Int) {
   require @at(spot).is_tube()
-  claim has_address(self, spot, result.0, result.1)
+  claim has_address(self, spot, result.0, result.1, side)
 
   line = @lines[spot.y]
   row = line.row else panic("a line that has a tube has a row number")
-  (row, line.cells[..spot.x + 1].count(cell => cell.has_position()))
+  passed = if side.starts_at_inlet_left { line.cells[..spot.x] } else { line.cells[spot.x + 1..] }
+  (row, passed.count(cell => cell.has_position()) + 1)
 }

@@ -78,12 +78,13 @@ pub proof fn sheet_counts_its_marks(frame: Frame, page: Page, sheet: Tubesheet, 
   claim sheet.count(measure) == frame.marks(page, measure)
 }
 
+pub fn is_name_character(byte: u8) -> Bool {
+  byte.is_letter() or byte.is_digit() or byte is '-' | '_' | '.'
+}
+
 // Returns the name in capitals, since "a" and "A" are the same bundle.
 pub fn bundle_name(word: [u8]) -> Text? {
-  if not word.all(byte => byte.is_letter() or byte.is_digit() or byte is '-' | '_' | '.') {
-    return none
-  }
-
+  if not word.all(byte => is_name_character(byte)) { return none }
   word.upper_ascii().into_text()
 }
 
@@ -144,9 +145,13 @@ fn cell_for(symbol: u8) -> Cell? {
 
 // Skipping an unknown character would renumber the rest of its row, if it was meant as a tube.
 fn read_cell(page: Page, place: Place) -> Cell {
-  cell_for(page.at(place)) else fail place.flaw(
-    `expected a tube (o X ?), a hole (.), a support (# = | - + / \) or a space`
-  )
+  symbol = page.at(place)
+  if cell_for(symbol) is some(cell) { return cell }
+  if symbol == '[' {
+    fail place.flaw("totals, numbering and notes go outside the frames")
+  }
+
+  fail place.flaw(`expected a tube (o X ?), a hole (.), a support (# = | - + / \) or a space`)
 }
 
 // The row number is the last word before the frame's left side.

@@ -33,7 +33,7 @@ test "views can stand side by side, at different heights" {
     """))
   expect views.map(view => (view.bundle, view.end)) == [("1-A", :inlet), ("B", :outlet)]
   expect views[0].drawn.lines.map(line => line.row) == [7, none]
-  expect views[1].drawn.locate(9, 1).x == 4
+  expect views[1].drawn.locate(9, 1, :inlet_left).x == 4
 }
 
 test "a box with another title is a note" {
@@ -93,6 +93,11 @@ test "a broken frame is refused" {
 test "a character that might be a mistyped tube is refused" {
   expect flaw_in(one_view.replace("o X #", "o {each("x", "O", "0", "ö", "*")} #"))
     == `line 3, column 7: expected a tube (o X ?), a hole (.), a support (# = | - + / \) or a space`
+}
+
+test "a setting inside a frame is refused" {
+  expect flaw_in(one_view.replace("o X # ?    ", "[numbering]"))
+    == "line 3, column 5: totals, numbering and notes go outside the frames"
 }
 
 test "a tube that's struck through is refused" {
