@@ -50,6 +50,25 @@ Two commas or two tabs with only spaces between them are an empty field, which i
 list up with spaces. They're fine before a line's first word, after its last or in a comment, and so
 is a tab beside a comma.
 
+A line `from SIDE` makes the following lines count from that side, in every bundle. `from map` goes
+back to the map's numbering, which is how a list starts. This is the same outage, taken at the outlet
+(examples/outlet.txt):
+```text
+# Spring outage, as the crew at the outlet counted it
+from outlet-left
+plug A 2 7
+plug A 3 5    # leak found by helium test
+plug A 4 7
+restore A 7 2
+```
+The report gives every address in the map's numbering, and its place in the inlet view:
+```text
+plugged   A 2 3   line 5, column 11 (listed as 7)
+plugged   A 3 5   line 6, column 14
+```
+Refusals quote positions as they were listed. Two addresses of one tube are that tube listed twice:
+it's reported once, by its first mention, and can't be both plugged and restored.
+
 ## The map
 - **Views.** Each bundle has two frames, titled `Bundle NAME inlet` and `Bundle NAME outlet`. They
   can be anywhere on the page. The outlet is the inlet flipped left to right, column for column, and
@@ -70,7 +89,8 @@ is a tab beside a comma.
   row's position 1 is drawn in that view. So `outlet-left` counts as `inlet-right` does.
   `[numbering: SIDE]`, anywhere outside the frames, sets the whole condenser's. `[B numbering: SIDE]`
   sets one bundle's, and wins. Otherwise it's `inlet-left`. An unknown side or bundle is refused, and
-  so is a second setting, or any other `[` whose first or second word is `numbering`.
+  so is a second setting, or any other `[` whose first or second word is `numbering`. A bundle's
+  summary in the report ends with the side that the map sets, as in `, numbered from outlet-left`.
 - **Totals** are in square brackets, and count `tubes`, `plugged`, `sound` or `inspect`.
   `[plugged:   0]` is for the whole condenser, `[A plugged:  0]` for one bundle, and
   `[row plugged: 0]` for the row beside it. Leave room: a number that doesn't fit is refused.

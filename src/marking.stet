@@ -2,7 +2,8 @@
 import ./bundles { Bundle, read_bundles, tubes_are_marks }
 import ./inspection { has_right_inspection_marks, with_inspection_marks }
 import ./outage {
-  Order, Rejection, Tube, carry_out, is_acceptable, is_listed, orders_for, read_entries,
+  Action, Order, Rejection, Tube, carry_out, has_order, is_acceptable, is_listed, orders_for,
+  read_entries,
 }
 import ./page { Page, is_unshifted }
 import ./totals { Total, columns_are_digits, find_totals }
@@ -102,9 +103,9 @@ pub fn mark(map: [u8], list: [u8]) -> Marking {
   }
 
   claim if succeeds {
-    every order: Order {
-      result.orders.has(order)
-        == is_listed(read_entries(list), order.action, order.tube, result.before)
+    every action: Action, tube: Tube {
+      has_order(result.orders, action, tube)
+        == is_listed(read_entries(list), action, tube, result.before)
     }
   }
 

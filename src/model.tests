@@ -46,7 +46,10 @@ data Model {
   baffle: Row,
 }
 
-data Entry { is_plug: Bool, is_in_second_bundle: Bool, row: Row, position: Position }
+// A line that can come before an entry.
+type From = map | side(Side)
+
+data Entry { from: From?, is_plug: Bool, is_in_second_bundle: Bool, row: Row, position: Position }
 
 table LineEnd | text: Str {
   lf          | "\n"
@@ -187,6 +190,10 @@ fn draw(models: [Model; 2], condenser_side: Side?, line_end: LineEnd) -> Text {
   "{heading}\n{models[0].draw("A")}\n{models[1].draw("B")}\n".replace("\n", line_end.text)
 }
 
+fn From.text(self) -> Text {
+  if self is :side(side) { "from {side.text()}\n" } else { "from map\n" }
+}
+
 fn Entry.text(self) -> Text {
   "{if @is_plug { "plug" } else { "restore" }} {if @is_in_second_bundle { "B" } else { "A" }} {@row} {@position}\n"
 }
@@ -196,7 +203,7 @@ fn Entry.bundle(self) -> Size {
 }
 
 // The row and the hole that it names. A line with no positions isn't a row, whatever is beside it.
-fn Entry.hole(self, models: [Model; 2], condenser_side: Side?) -> (Int, Int)? {
+fn Entry.hole(self, models: [Model; 2], list_side: Side?, condenser_side: Side?) -> (Int, Int)? {
   model = models[@bundle()]
   rows = List
     .filled_by(row_count, row => row)
@@ -204,7 +211,7 @@ fn Entry.hole(self, models: [Model; 2], condenser_side: Side?) -> (Int, Int)? {
   [row] = rows else return none
   var numbered =
     List.filled_by(holes_per_row, hole => hole).filter(hole => is_numbered(model.holes[row][hole]))
-  if (model.side else condenser_side) is some(side) {
+  if (list_side else model.side else condenser_side) is some(side) {
     if side.is_outlet { numbered.reverse() }
     if side.is_right { numbered.reverse() }
   }
@@ -213,7 +220,9 @@ fn Entry.hole(self, models: [Model; 2], condenser_side: Side?) -> (Int, Int)? {
   if is_tube(model.holes[row][hole]) { (row, hole) } else { none }
 }
 
-fn list_of(entries: [Entry]) -> Text { entries.map(entry => entry.text()).join("") }
+fn list_of(entries: [Entry]) -> Text {
+  entries.map(entry => (entry.from?.text() else "") + entry.text()).join("")
+}
 
 // How each message begins, as in "line 3".
 fn refused_lines(map: Str, list: Str) -> List<Text> {
@@ -241,20 +250,29 @@ test "a run matches the model" (
     return
   }
 
-  var expected = models, accepted = List<Entry>(), refused = List<Text>()
-  for index, entry in entries {
-    is_contradiction = accepted.has(Entry { ..entry, is_plug: not entry.is_plug })
-    if not is_contradiction and entry.hole(models, side) is some((row, hole)) {
+  var expected = models, accepted = "", refused = List<Text>()
+  var list_side: Side? = none, line = 0, is_plugged = Map<(Size, Int, Int), Bool>()
+  for entry in entries {
+    if entry.from is some(from) {
+      list_side = if from is :side(chosen) { chosen } else { none }
+      accepted.add(from.text())
+      line += 1
+    }
+
+    line += 1
+    if entry.hole(models, list_side, side) is some((row, hole))
+        and is_plugged.get((entry.bundle(), row, hole)) != (not entry.is_plug) {
       expected[entry.bundle()].holes[row][hole] = if entry.is_plug { :plugged } else { :sound }
-      accepted.push(entry)
+      is_plugged[(entry.bundle(), row, hole)] = entry.is_plug
+      accepted.add(entry.text())
     } else {
-      expect refused_lines(map, list_of(accepted + [entry])) == ["line {accepted.size + 1}"]
-      refused.push("line {index + 1}")
+      expect refused_lines(map, accepted + entry.text()) == ["line {accepted.count("\n") + 1}"]
+      refused.push("line {line}")
     }
   }
 
   expect refused_lines(map, list_of(entries)) == refused
 
   for edit model in expected { model.inspect() }
-  expect mark(map, list_of(accepted)).map.utf8_lossy() == draw(expected, side, line_end)
+  expect mark(map, accepted).map.utf8_lossy() == draw(expected, side, line_end)
 }

@@ -1,5 +1,7 @@
-// Reads an outage's list of tubes, and carries it out. Each line is like "plug A 12 7".
+// Reads an outage's list of tubes, and carries it out. Each line is like "plug A 12 7", or
+// like "from outlet-left", which sets the side that the following lines count from.
 import ./bundles { Bundle, has_distinct_names }
+import ./sides { Side, find_side, side_choices }
 import ./tubesheet { Cell, Spot, has_address, is_repeated }
 import ./views { bundle_name }
 
@@ -10,19 +12,21 @@ pub table Action | done: Str {
   restore        | "restored"
 }
 
-pub data Address { bundle: Text, row: Int, position: Int }
+// The position counts from `side`, or if that's none, in the map's numbering.
+pub data Address { bundle: Text, row: Int, position: Int, side: Side? = none }
 
 pub Address is Shown {
   fn text(self) -> Text { "{@bundle} {@row} {@position}" }
 }
 
 // What one line of a list says.
-pub type Entry = blank | empty_field | malformed | request(Action, Address)
+pub type Entry = blank | empty_field | malformed | count_from(Side?) | request(Action, Address)
 
 // `bundle` is an index into the map's bundles.
 pub data Tube { bundle: Size, spot: Spot }
 
-pub data Order { action: Action, tube: Tube }
+// `listed_as` is the position that the list gave in its first mention of the tube.
+pub data Order { action: Action, tube: Tube, listed_as: Int }
 
 // Holds a message for each line of the list that's refused.
 pub data Rejection { messages: List<Text> }
@@ -49,7 +53,14 @@ fn has_empty_field(fields: Str) -> Bool {
   ",\t".bytes.any(delimiter => trimmed.split(delimiter).any(field => field.trim().is_empty()))
 }
 
-fn parse_request(words: [Str]) -> Entry? {
+fn parse_from(words: [Str]) -> Entry? {
+  [first_word, side_word] = words else return none
+  if not first_word.equals_no_case_ascii("from") { return none }
+  if side_word.equals_no_case_ascii("map") { return :count_from(none) }
+  :count_from(try find_side(side_word))
+}
+
+fn parse_request(words: [Str], side: Side?) -> Entry? {
   [verb, bundle, row, position] = words else return none
   action = try Action.all.first_where(
     action => verb.equals_no_case_ascii(action.name) or verb.equals_no_case_ascii(action.done)
@@ -58,6 +69,7 @@ fn parse_request(words: [Str]) -> Entry? {
     bundle: try bundle_name(bundle),
     row: try row.parse_digits(10),
     position: try position.parse_digits(10),
+    side,
   })
 }
 
@@ -76,40 +88,70 @@ spec fn is_request(words: [[u8]]) -> Bool {
     and words[3].parse_digits(10) is not none
 }
 
-// A line is only skipped if it has no words, and a request is just what its four words say.
-spec fn is_read_as(line: Str, entry: Entry) -> Bool {
+spec fn says_from(words: [[u8]], side: Side?) -> Bool {
+  words.size == 2 and words[0].equals_no_case_ascii("from") and match side {
+    none => words[1].equals_no_case_ascii("map")
+    some(:inlet_left) => words[1].equals_no_case_ascii("inlet-left")
+    some(:inlet_right) => words[1].equals_no_case_ascii("inlet-right")
+    some(:outlet_left) => words[1].equals_no_case_ascii("outlet-left")
+    some(:outlet_right) => words[1].equals_no_case_ascii("outlet-right")
+  }
+}
+
+// A line is only skipped if it has no words, and any other entry is just what its words say. `side`
+// is the one that the lines above it have set.
+spec fn is_read_as(line: Str, side: Side?, entry: Entry) -> Bool {
   fields = line.cut('#').0
   words = fields.replace(",", " ").bytes.word_list()
   match entry {
     :blank => words.size == 0
     :empty_field => words.size > 0 and has_empty_field(fields)
-    :malformed => words.size > 0 and not has_empty_field(fields) and not is_request(words)
+    :malformed => words.size > 0
+      and not has_empty_field(fields)
+      and not is_request(words)
+      and every named: Side? { not says_from(words, named) }
+    :count_from(named) => says_from(words, named) and not has_empty_field(fields)
     :request(action, address) => is_request(words)
       and not has_empty_field(fields)
       and is_word_for(words[0], action)
       and address.bundle == words[1].map(byte => byte.upper_ascii())
       and address.row == value_of_digits(words[2], 10)
       and address.position == value_of_digits(words[3], 10)
+      and address.side == side
   }
 }
 
-fn read_entry(line: Str) -> Entry {
-  claim is_read_as(line, result)
+fn read_entry(line: Str, side: Side?) -> Entry {
+  claim is_read_as(line, side, result)
 
   fields = line.cut('#').0
   spaced = fields.replace(",", " ")
   words = spaced.words().list()
   if words.is_empty() { return :blank }
   if has_empty_field(fields) { return :empty_field }
-  parse_request(words) else :malformed
+  parse_request(words, side) else parse_from(words) else :malformed
+}
+
+// The side of the last `from` line among these, or none for the map's numbering.
+spec fn side_after(entries: [Entry]) -> Side? {
+  last = try entries.last()
+  if last is :count_from(side) { side } else { side_after(entries[..entries.size - 1]) }
 }
 
 // Returns an entry for each line.
 pub fn read_entries(list: [u8]) -> List<Entry> {
   spec lines = plain_text(list).lines()
-  claim result.size == lines.size and every index, line in lines { is_read_as(line, result[index]) }
+  claim result.size == lines.size
+    and every index, line in lines { is_read_as(line, side_after(result[..index]), result[index]) }
 
-  plain_text(list).lines().map(line => read_entry(line))
+  var entries = List<Entry>(), side: Side? = none
+  for line in plain_text(list).lines() {
+    entry = read_entry(line, side)
+    if entry is :count_from(new_side) { side = new_side }
+    entries.push(entry)
+  }
+
+  entries
 }
 
 // The tube is at this address, in a row whose number no other row of its bundle has.
@@ -121,7 +163,7 @@ pub spec fn Address.names(self, tube: Tube, bundles: [Bundle]) -> Bool {
       tube.spot,
       @row,
       @position,
-      bundles[tube.bundle].side(),
+      @side else bundles[tube.bundle].side(),
     )
     and not is_repeated(bundles[tube.bundle].sheet, @row)
 }
@@ -138,7 +180,7 @@ fn find_tube(bundles: [Bundle], address: Address) -> Tube {
   bundle = bundles.find_where(bundle => bundle.name == address.bundle)
     else fail BadLine { reason: "{address}: the map has no bundle {address.bundle}" }
 
-  side = bundles[bundle].side()
+  side = address.side else bundles[bundle].side()
   spot = bundles[bundle].sheet.locate(address.row, address.position, side) catch miss {
     reason = match miss {
       :no_such_row => "the bundle has no row {address.row}"
@@ -164,20 +206,19 @@ pub spec fn can_carry_out(orders: [Order], bundles: [Bundle]) -> Bool {
     }
 }
 
-// Each line is blank or names a tube, and no tube is both plugged and restored.
+// Each line is blank, sets a side or names a tube, and no tube is both plugged and restored, by
+// whichever of its addresses.
 pub spec fn is_acceptable(entries: [Entry], bundles: [Bundle]) -> Bool {
-  every entry in entries {
+  (every entry in entries {
     match entry {
-      :blank => true
+      :blank | :count_from(_) => true
       :empty_field | :malformed => false
-      :request(action, address) => (any tube: Tube { address.names(tube, bundles) })
-        and every other in entries {
-          if other is :request(other_action, other_address) and other_address == address {
-            other_action == action
-          }
-        }
+      :request(_, address) => any tube: Tube { address.names(tube, bundles) }
     }
-  }
+  })
+    and every tube: Tube {
+      not (is_listed(entries, :plug, tube, bundles) and is_listed(entries, :restore, tube, bundles))
+    }
 }
 
 // Whether some line asks for this action on this tube.
@@ -185,6 +226,10 @@ pub spec fn is_listed(entries: [Entry], action: Action, tube: Tube, bundles: [Bu
   any entry in entries {
     entry is :request(asked, address) and asked == action and address.names(tube, bundles)
   }
+}
+
+pub spec fn has_order(orders: [Order], action: Action, tube: Tube) -> Bool {
+  any order in orders { order.action == action and order.tube == tube }
 }
 
 // Returns one order for each tube, however often it's listed. If any line is wrong, it refuses the
@@ -196,8 +241,8 @@ pub fn orders_for(entries: [Entry], bundles: [Bundle]) -> List<Order> {
 
   // No entry is dropped, swapped or made up.
   claim if succeeds {
-    every order: Order {
-      result.has(order) == is_listed(entries, order.action, order.tube, bundles)
+    every action: Action, tube: Tube {
+      has_order(result, action, tube) == is_listed(entries, action, tube, bundles)
     }
   }
 
@@ -208,14 +253,14 @@ pub fn orders_for(entries: [Entry], bundles: [Bundle]) -> List<Order> {
       first_mentions.get(order.tube) is some((action, _)) and action == order.action
     }
 
-    invariant every tube, (action, _) in first_mentions { orders.has(Order { action, tube }) }
+    invariant every tube, (action, _) in first_mentions { has_order(orders, action, tube) }
     invariant every order in orders {
       is_listed(entries[..index], order.action, order.tube, bundles)
     }
 
     invariant if messages.is_empty() {
-      every order: Order {
-        if is_listed(entries[..index], order.action, order.tube, bundles) { orders.has(order) }
+      every action: Action, tube: Tube {
+        if is_listed(entries[..index], action, tube, bundles) { has_order(orders, action, tube) }
       }
     }
 
@@ -223,12 +268,12 @@ pub fn orders_for(entries: [Entry], bundles: [Bundle]) -> List<Order> {
     invariant if is_acceptable(entries, bundles) { messages.is_empty() }
 
     line_number = index + 1
-    if entry is :blank { continue }
+    if entry is :blank | :count_from(_) { continue }
     :request(action, address) = entry else {
       reason = if entry is :empty_field {
         "a field is empty: fill it in or take it out, and use spaces to line up a list"
       } else {
-        "expected plug or restore, then a bundle, a row and a position"
+        "expected plug or restore, then a bundle, a row and a position; or from, then map, {side_choices}"
       }
 
       messages.push("line {line_number}: {reason}")
@@ -240,21 +285,13 @@ pub fn orders_for(entries: [Entry], bundles: [Bundle]) -> List<Order> {
       continue
     }
 
-    prove every other in entries[..index] {
-      if messages.is_empty()
-          and other is :request(other_action, other_address)
-          and other_address == address {
-        orders.has(Order { action: other_action, tube })
-      }
-    }
-
     if first_mentions.get(tube) is some((first_action, first_line)) {
       if first_action != action {
         messages.push("line {line_number}: {address}: line {first_line} has it {first_action.done}")
       }
     } else {
       first_mentions[tube] = (action, line_number)
-      orders.push(Order { action, tube })
+      orders.push(Order { action, tube, listed_as: address.position })
     }
   }
 

@@ -82,9 +82,16 @@ test "a malformed line is refused" {
     "plug A 1 -1",
     "plug A 1 1-3",
     "plug A 1 99999999999999999999",
+    "from",
+    "from outlet",
+    "from outlet left",
+    "from map A",
+    "form map",
+    "outlet-left",
   )
-  expect refusals(line, two_bundles())
-    == ["line 1: expected plug or restore, then a bundle, a row and a position"]
+  expect refusals(line, two_bundles()) == [
+    "line 1: expected plug or restore, then a bundle, a row and a position; or from, then map, inlet-left, inlet-right, outlet-left or outlet-right",
+  ]
 }
 
 const empty_field_on_line_1 =
@@ -138,4 +145,24 @@ test "a comment ends at each character that starts a new line, and at no other" 
     expect (code, read_entries("# spring{character}plug A 1 1"))
       == (code, if starts_a_new_line(character) { shown } else { hidden })
   }
+}
+
+test "a from line sets the side in every bundle, until the next one" {
+  expect after("plug A 2 1\nfrom outlet-left\nplug A 1 1\n\nplug B 1 2\nfrom map\nplug A 1 1")
+    == after("plug A 2 1\nplug A 1 3\nplug B 1 1\nplug A 1 1")
+}
+
+test "a from line takes the usual separators and comments" {
+  line = each("FROM,Outlet-Left,,", "\tfrom\tinlet-right  # from map", "from , outlet-left")
+  expect after("{line}\nplug B 1 1") == after("plug B 1 2")
+  expect refusals(each("from,,map", "from\t\tinlet-left"), two_bundles()) == [empty_field_on_line_1]
+}
+
+test "refusals quote positions as they were listed" {
+  list = "plug A 1 1\nfrom outlet-left\nrestore A 1 3\nrestore A 1 1\nplug A 1 4\nplug A 1 0"
+  expect refusals(list, two_bundles()) == [
+    "line 3: A 1 3: line 1 has it plugged",
+    "line 5: A 1 4: the row's positions are 1 to 3",
+    "line 6: A 1 0: the row's positions are 1 to 3",
+  ]
 }

@@ -6,9 +6,11 @@ import ./outage { Address, Order }
 import ./tubesheet { Cell, Spot }
 
 // The address is in the map's numbering, and the place is the one in the inlet view.
-fn tube_row(status: Str, bundle: Bundle, spot: Spot) -> List<Text> {
+fn tube_row(status: Str, bundle: Bundle, spot: Spot, listed_as: Int? = none) -> List<Text> {
   (row, position) = bundle.sheet.address_of(spot, bundle.side())
-  [status, "{Address { bundle: bundle.name, row, position }}", "{bundle.place(:inlet, spot)}"]
+  var place = "{bundle.place(:inlet, spot)}"
+  if listed_as is some(listed) and listed != position { place.add(" (listed as {listed})") }
+  [status, "{Address { bundle: bundle.name, row, position }}", place]
 }
 
 fn order_status(order: Order, before: [Bundle]) -> Str {
@@ -35,6 +37,7 @@ fn rows_of(marking: Marking) -> List<List<Text>> {
       order_status(order, marking.before),
       marking.after[order.tube.bundle],
       order.tube.spot,
+      order.listed_as,
     )
   )
 

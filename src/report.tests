@@ -105,3 +105,20 @@ test "the report tells of just the tubes and totals that change, in either view"
     expect tells_of_a_change(text, total.start) == (total.printed != marking.totals[index].printed)
   }
 }
+
+test "a tube that has two addresses is reported once, by its first mention" {
+  (near, far) = ("from map\nplug A 1 4\n", "from outlet-left\nplug A 1 1\n")
+  (list, remark) = each((near + far, ""), (far + near, " (listed as 1)"))
+  expect report(mark(small_map, list)) == """
+    plugged  A 1 4   line 3, column 13{remark}
+    total    1 -> 2  line 1, column 25
+    total    0 -> 1  line 3, column 63
+    Bundle A: 14 tubes, 2 plugged, 0 to inspect
+
+    """
+}
+
+test "a summary names any side that the map sets, even the usual one" {
+  expect report(mark(small_map + "[{each("", "A ")}numbering: INLET-LEFT]", ""))
+    == "Bundle A: 14 tubes, 1 plugged, 0 to inspect, numbered from inlet-left\n"
+}
