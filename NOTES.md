@@ -35,7 +35,7 @@ The list:
 
 The map:
 - A bundle's name is made of ASCII letters, digits, `-`, `_` and `.`. Case doesn't matter in names,
-  titles, labels or the list's words. It does in tube symbols, and in `--from`.
+  titles, labels, the list's words or the side after `--from`. It does in tube symbols.
 - In the search for `numbering` after a `[`, words are parted by spaces, tabs and colons, and end at
   the next bracket. Punctuation that can't be in a name doesn't hide the word, so
   `[numbering=inlet-left]` and `[Note: numbering, 2019]` are refused. `[re-numbering]` is a note.

@@ -9,6 +9,7 @@ margins. Everything else in the file stays as it was.
     tmp/tubemap mark tmp/map.txt examples/outage.txt --dry-run   # print the report, save nothing
     tmp/tubemap mark tmp/map.txt examples/outage.txt             # change the map in place
     tmp/tubemap check tmp/map.txt                                # is the map up to date?
+    tmp/tubemap list tmp/map.txt --from outlet-left              # print its plugs for a crew
 
 That leaves this in tmp/map.txt:
 
@@ -68,6 +69,26 @@ plugged   A 3 5   line 6, column 14
 ```
 Refusals quote positions as they were listed. Two addresses of one tube are that tube listed twice:
 it's reported once, by its first mention, and can't be both plugged and restored.
+
+## A list for the crew
+`tubemap list MAP [--from SIDE]` prints the plugs as a crew will count them from that side, or else in
+the map's numbering. It writes nothing. For the map above, from `outlet-left`, it prints:
+```text
+from outlet-left
+plug A 2 7
+plug A 3 5
+plug A 3 7
+plug A 4 3
+plug A 4 7
+plug A 4 9
+# inspect A 3 6
+# inspect A 4 6
+# inspect A 4 8
+```
+The tubes to inspect are those that `mark` would flag, whatever `?` is drawn. Both groups go by
+bundle, then by row from the top, then by rising position. It exits with 0 even if the map is out of
+date. It refuses any map that `mark` does, and one that has a tube to print in a row whose number is
+repeated.
 
 ## The map
 - **Views.** Each bundle has two frames, titled `Bundle NAME inlet` and `Bundle NAME outlet`. They

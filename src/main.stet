@@ -1,10 +1,12 @@
 // The command line, the files and the exit codes.
 import cli
 import io
+import ./listing { listing }
 import ./marking { mark }
 import ./outage { Rejection }
 import ./page { Flaw }
 import ./report { report }
+import ./sides { Side }
 
 const exit_refused: u8 = 1
 const exit_out_of_date: u8 = 1
@@ -15,14 +17,20 @@ const exit_report_lost: u8 = 3
 type Command =
   // carry out a list, and refresh the map
   | mark(map: cli.File, list: cli.FileOrDash?, MarkOptions)
-  | check(map: cli.File)  // say whether a map's inspection marks and totals are right
+  | check(map: cli.File)              // say whether a map's inspection marks and totals are right
+  | list(map: cli.File, ListOptions)  // print a map's plugs and the tubes to inspect, as a list
 
 data MarkOptions {
   dry_run: Bool,  // print the report, but don't save the map
 }
 
+data ListOptions {
+  from: Side?,  // count positions from this side, and not in the map's numbering
+}
+
 Command is cli.Cli
 MarkOptions is cli.Cli { dry_run as "-n --dry-run" }
+ListOptions is cli.Cli { from as "--from SIDE" }
 
 // A run writes at most once, and only in `update_map`, which replaces the whole map or none of it.
 claim never uses files except [files.read, io.update]
@@ -91,6 +99,17 @@ fn run_check(map: Path) -> u8 {
   finish(outcome, "The map is out of date. `tubemap mark` will refresh it.", exit_out_of_date)
 }
 
+fn run_list(map: Path, from: Side?) -> u8 {
+  claim never uses files except [files.read]
+
+  text = listing(io.read(map), from)
+  io.write_stdout(text) catch e {
+    return io.report(exit_report_lost, "tubemap: the list was lost: {e}")
+  }
+
+  0
+}
+
 fn refuse(input: Str, messages: [Text]) -> u8 {
   for message in messages { io.print_error("tubemap: in the {input}: {message}") }
   io.print_error("tubemap: nothing was changed")
@@ -103,7 +122,7 @@ fn run(command: Command) -> u8 {
     io.update returned _
   }
 
-  claim if command is :check(_) { io.update never called }
+  claim if command is :check(_) | :list(_, _) { io.update never called }
   claim before run_mark(_, entries, _) {
     if command is :mark(_, some(_), _) {
       any io.Reader.read_all(_, _) returned whole { entries == whole }
@@ -116,6 +135,7 @@ fn run(command: Command) -> u8 {
       run_mark(map.path(), entries, options.dry_run)
     }
     :check(map) => run_check(map.path())
+    :list(map, options) => run_list(map.path(), options.from)
   }
 }
 

@@ -88,7 +88,7 @@ test "files that are given in the wrong order are both left alone" with scenario
 
 test "a missing file or a wrong command line exits with 2" with scenarios {
   with_tool(() => {
-    expect run_command(each("mark x list", "mark map x", "mark x -n", "check x"))
+    expect run_command(each("mark x list", "mark map x", "mark x -n", "check x", "list x"))
       == CommandResult { exit_code: 2, stderr: "tubemap: \"x\": no such file or folder\n" }
     expect read_file("x") is none
     expect run_command("mark").exit_code == 2
@@ -105,7 +105,9 @@ test "a report that can't be printed exits with 3, and the map is still saved" w
 }
 
 test "two runs at once act as if one ran after the other" with scenarios {
-  with_tool(() => check_concurrent("mark map list", each("mark map other", "check map")))
+  with_tool(
+    () => check_concurrent("mark map list", each("mark map other", "check map", "list map"))
+  )
 }
 
 test "whatever fails, the map is the old one or the new one" with scenarios {
@@ -156,7 +158,7 @@ test "tabs can be around an entry, in its comment or beside its commas" with sce
 fn expect_refusal(map: Str, message: Str) {
   with_tool(() => {
     write_file("map", map)
-    command = each("check map", "mark map", "mark map -", "mark map --dry-run")
+    command = each("check map", "mark map", "mark map -", "mark map --dry-run", "list map")
     expect run_command(command, input: "plug A 1 1\n") == CommandResult {
       exit_code: 1,
       stderr: "tubemap: in the map: {message}\ntubemap: nothing was changed\n",
@@ -419,4 +421,63 @@ test "a tube can't be plugged from one side and restored from the other" with sc
     "plug A 2 2\nfrom outlet-left\nrestore A 2 4\n",
     "line 3: A 2 4: line 1 has it plugged",
   )
+}
+
+test "list gives the plugs from the side that's asked for" with scenarios {
+  with_tool(() => {
+    write_file("map", unit_3)
+    expect run_command("mark map -", input: unit_3_list).exit_code == 0
+    expect run_command("list map --from {each("inlet-left", "Inlet-LEFT")}") == CommandResult {
+      stdout: "from inlet-left\nplug A 1 5\nplug A 2 5\nplug A 3 5\n# inspect A 2 6\n",
+    }
+  })
+}
+
+test "list follows each bundle's numbering, and leaves a stale map as it is" with scenarios {
+  map = """
+    UNIT 7  [B numbering: outlet-left]
+      +- Bundle B inlet ----+    +- Bundle B outlet ---+
+    9 |X o o X .            |  9 |            . X o o X|
+    8 |o X o o ?            |  8 |            ? o o X o|
+      +---------------------+    +---------------------+
+      +- Bundle A inlet ----+    +- Bundle A outlet ---+
+    1 |X . o o              |  1 |              o o . X|
+    2 |o o o X              |  2 |              X o o o|
+      +---------------------+    +---------------------+
+    [plugged:  0]
+
+    """
+  with_tool(() => {
+    write_file("map", map)
+    expect run_command("list map") == CommandResult {
+      stdout: """
+        from map
+        plug B 9 2
+        plug B 9 5
+        plug B 8 4
+        plug A 1 1
+        plug A 2 4
+        # inspect B 9 4
+        # inspect B 8 5
+
+        """,
+    }
+
+    expect read_file("map") == map
+  })
+}
+
+test "an unknown side is a wrong command line" with scenarios {
+  with_tool(() => {
+    result = run_command("list map --from {each("left", "map", "inlet_left", "")}")
+    expect result.exit_code == 2 and result.stdout == ""
+  })
+}
+
+test "a list that can't be printed exits with 3" with scenarios {
+  with_tool(() => {
+    process = start_command("list map")
+    process.close_output()
+    expect process.wait_for_exit(1m) == 3
+  })
 }

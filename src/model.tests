@@ -1,8 +1,10 @@
 // Compares whole runs with a plain model, which shares no code with the program. The model keeps a
 // bundle as rows of holes, and finds neighbors by their numbers, where the program reads columns.
+import ./listing { listing }
 import ./marking { mark }
 import ./outage { Rejection }
 import ./page { Flaw }
+import ./sides { find_side }
 
 const row_count = 4
 const holes_per_row = 5
@@ -66,6 +68,18 @@ fn Model.number(self, row: Int) -> Int {
     :upward => row_count - row
     :repeated(renumbered, number) => if row + 1 == renumbered { number } else { row + 1 }
   }
+}
+
+// The holes of a row that have a position, starting with position 1.
+fn Model.positions(self, row: Int, side: Side?) -> List<Int> {
+  var holes = List<Int>()
+  for index, hole in @holes[row] {
+    if is_numbered(hole) { holes.push(index) }
+  }
+
+  if side?.is_outlet == true { holes.reverse() }
+  if side?.is_right == true { holes.reverse() }
+  holes
 }
 
 fn Model.indent(self, row: Int) -> Int {
@@ -209,14 +223,7 @@ fn Entry.hole(self, models: [Model; 2], list_side: Side?, condenser_side: Side?)
     .filled_by(row_count, row => row)
     .filter(row => model.number(row) == @row and model.holes[row].any(is_numbered))
   [row] = rows else return none
-  var numbered =
-    List.filled_by(holes_per_row, hole => hole).filter(hole => is_numbered(model.holes[row][hole]))
-  if (list_side else model.side else condenser_side) is some(side) {
-    if side.is_outlet { numbered.reverse() }
-    if side.is_right { numbered.reverse() }
-  }
-
-  hole = try numbered.get(@position - 1)
+  hole = try model.positions(row, list_side else model.side else condenser_side).get(@position - 1)
   if is_tube(model.holes[row][hole]) { (row, hole) } else { none }
 }
 
@@ -275,4 +282,63 @@ test "a run matches the model" (
 
   for edit model in expected { model.inspect() }
   expect mark(map, accepted).map.utf8_lossy() == draw(expected, side, line_end)
+}
+
+// Returns none if a tube to be printed is in a row whose number is repeated.
+fn expected_listing(models: [Model; 2], from: From, condenser_side: Side?) -> Text? {
+  list_side: Side? = if from is :side(chosen) { chosen } else { none }
+  var plugs = "", inspections = ""
+  for index, model in models {
+    for row in 0..row_count {
+      for before, hole in model.positions(row, list_side else model.side else condenser_side) {
+        address = "{["A", "B"][index]} {model.number(row)} {before + 1}\n"
+        match model.holes[row][hole] {
+          :plugged => plugs.add("plug {address}")
+          :inspect => inspections.add("# inspect {address}")
+          else => continue
+        }
+
+        for other, holes in model.holes {
+          if other != row and model.number(other) == model.number(row) and holes.any(is_numbered) {
+            return none
+          }
+        }
+      }
+    }
+  }
+
+  from.text() + plugs + inspections
+}
+
+test "a listing matches the model, and plugs the same tubes again" (
+  models: [Model; 2],
+  side: Side?,
+  from: From,
+) {
+  var inspected = models
+  for edit model in inspected { model.inspect() }
+  expected = if models.any(model => model.is_widely_spaced()) {
+    none
+  } else {
+    expected_listing(inspected, from, side)
+  }
+
+  option = if from is :side(chosen) { find_side(chosen.text()) } else { none }
+  list = listing(draw(models, side, :lf), option) catch Flaw(_) {
+    expect expected is none
+    return
+  }
+
+  expect list == expected
+
+  var unplugged = models
+  for edit model in unplugged {
+    for edit holes in model.holes {
+      for edit hole in holes {
+        if hole == :plugged { hole = :sound }
+      }
+    }
+  }
+
+  expect mark(draw(unplugged, side, :lf), list).map.utf8_lossy() == draw(inspected, side, :lf)
 }

@@ -14,3 +14,14 @@ pub const side_choices = "inlet-left, inlet-right, outlet-left or outlet-right"
 pub fn find_side(word: [u8]) -> Side? {
   Side.all.first_where(side => word.equals_no_case_ascii(side.label))
 }
+
+// The command line spells a side just as a map does.
+pub Side is Shown {
+  fn text(self) -> Text { @label }
+}
+
+pub Side is FromText {
+  misfit = "must be {side_choices}"
+
+  fn read(text: Str) -> Side? { find_side(text) }
+}

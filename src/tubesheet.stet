@@ -62,13 +62,25 @@ pub spec fn is_repeated(sheet: Tubesheet, row: Int) -> Bool {
   }
 }
 
+pub fn Tubesheet.repeats_row(self, row: Int) -> Bool {
+  claim result == is_repeated(self, row)
+
+  y = @lines.find_where(line => line.row == row) else return false
+  @lines[y + 1..].any(line => line.row == row)
+}
+
+// The column that's `step` columns in from the end at which this side starts.
+pub fn Line.column_from(self, side: Side, step: Size) -> Int {
+  if side.starts_at_inlet_left { step } else { @cells.size - 1 - step }
+}
+
 fn Line.find_position(self, position: Int, side: Side) -> Size? {
   claim every x in 0..@cells.size { is_at_position(@cells, x, position, side) == (result == x) }
   claim if result is some(x) { x < @cells.size }
 
   var passed = 0
   for step in 0..@cells.size {
-    x = if side.starts_at_inlet_left { step } else { @cells.size - 1 - step }
+    x = @column_from(side, step)
     if @cells[x].has_position() {
       passed += 1
       if passed == position { return x }

@@ -2,7 +2,7 @@
 """Runs the built program on a map of 200,000 tubes, several times the size of a real condenser.
 
 Eight runs mark the same file at once, each with a part of one list. The map has to end up as this
-script draws it.
+script draws it. Then its plugs are listed from the outlet, and put back on a map that has none.
 """
 import os
 import random
@@ -67,3 +67,10 @@ assert [run.wait() for run in runs] == [0] * RUNS
 with open("map") as file:
     assert file.read() == draw(after), "the marked map isn't the expected one"
 subprocess.run([program, "check", "map"], stdout=subprocess.DEVNULL, check=True)
+
+listing = subprocess.check_output([program, "list", "map", "--from", "outlet-left"])
+with open("map", "w") as file:
+    file.write(draw(set()))
+subprocess.run([program, "mark", "map", "-"], input=listing, stdout=subprocess.DEVNULL, check=True)
+with open("map") as file:
+    assert file.read() == draw(after), "the listing didn't plug the same tubes again"
