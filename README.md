@@ -33,7 +33,7 @@ UNIT 2 MAIN CONDENSER        o sound   X plugged   ? inspect   # = | support
 A list of `-` is read from standard input. With no list, `mark` only refreshes the inspection marks
 and totals. The exit code is 0 for success, 1 if the map or the list is refused or `check` finds the
 map out of date, 2 for a wrong command line or a file that can't be read or saved, and 3 if the work
-was done but its report couldn't be printed.
+was done but its report or list couldn't be printed.
 
 ## The list
 ```text
@@ -134,10 +134,15 @@ Most of the claims come together on `mark`, in src/marking.stet. They cover runs
   bundles have the same name. A map is only accepted if each outlet view is its inlet view flipped
   left to right, apart from a `?` or a support's symbol.
 - *The list.* A line is only skipped if it has no words before a `#`. Any other is malformed, has an
-  empty field, or is read as just the action, bundle, row and position that it spells. The list is
-  refused just when a line is malformed or has an empty field, an address names no tube or is in a
-  row whose number is repeated, or a tube is both plugged and restored. An address that's accepted
-  names exactly one tube on the whole map.
+  empty field, or is read as just the side, or the action, bundle, row and position, that it spells.
+  The list is refused just when a line is malformed or has an empty field, an address names no tube
+  or is in a row whose number is repeated, or a tube is both plugged and restored, from whichever
+  sides. An address that's accepted names exactly one tube on the whole map, and never a hole.
+- *Positions* count a row's tubes and holes from the side in the last `from` line. If there's none,
+  or it's `from map`, they count from the side that was found for the bundle, or else `inlet-left`.
+- *A list for the crew.* The addresses that `list` works out for a bundle name just its plugged tubes,
+  or just those to inspect, by the same rule that `mark` reads them by. Working them out is refused
+  just when one of those tubes is in a row whose number is repeated.
 - *Plugs.* Each listed tube ends up plugged or sound as the list says, and no other gains or loses a
   plug. No tube is added, lost or moved.
 - *Inspection.* After the list, the tubes to inspect are just the sound ones that have more plugged
@@ -147,10 +152,10 @@ Most of the claims come together on `mark`, in src/marking.stet. They cover runs
   is the number of `o`, `X` or `?` symbols of its kind in the inlet views that it covers. A count
   that's written any other way may be taken for a note, and go stale.
 - *Notes.* The new map has the old one's bytes in the same places, except where a tube's mark has
-  replaced another on a tube, or a digit or a space has replaced another in a total. So notes, row
-  numbers and supports stay as written, and nothing shifts out of its column.
+  replaced another on a tube, or a digit or a space has replaced another in a total. So notes,
+  settings, row numbers, holes and supports stay as written, and nothing shifts out of its column.
 - *Saving.* A run updates one file at most once, with what `mark` makes of that file and the whole
-  list. `check` and a dry run write nothing.
+  list. `check`, `list` and a dry run write nothing.
 
 **Checked on every run:** that the new map shows what was worked out. Before it's saved, it's read
 again from scratch, and the run stops if that check fails. It's proved that a map which passes has
@@ -166,11 +171,14 @@ totals that equal the symbols drawn. That the drawing always passes is only test
 - Refusing a bundle that's too widely spaced.
 - Finding a total that's blank or mistyped or has lost its colon or `]`, and which bundle or view its
   label refers to.
+- Finding the map's numbering for each bundle, and refusing a wrong one.
+- The order and the text of what `list` prints, and so that it plugs the same tubes again when it's
+  marked on the map with its plugs taken out.
 - That a good map is accepted.
 - The report, the messages and the exit codes.
 - That a crash, a full disk or a second run never leaves a list half marked or loses another's
   marks.
 
-Whole runs are compared with a separate model on generated maps. Those have their views beside,
-above or below each other, supports between tubes, baffles and repeated row numbers. A script checks
-a map of 200,000 tubes.
+Whole runs of `mark` and `list` are compared with a separate model on generated maps. Those have their
+views beside, above or below each other, supports between tubes, holes, baffles, repeated row numbers
+and every side. A script marks and lists a map of 200,000 tubes.

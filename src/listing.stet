@@ -3,14 +3,54 @@ import ./bundles { Bundle }
 import ./marking { mark }
 import ./outage { Address }
 import ./sides { Side }
-import ./tubesheet { Mark, Spot }
+import ./tubesheet { Mark, Spot, is_repeated }
+
+// If there's a tube at this spot that has the wanted mark, one of the addresses names it.
+spec fn covers(addresses: [Address], spot: Spot, bundle: Bundle, wanted: Mark) -> Bool {
+  bundle.sheet.at(spot) != :tube(wanted)
+    or any address in addresses { address.names_spot(spot, bundle) }
+}
 
 // Returns them by row from the top, and then by rising position.
 fn addresses_of(bundle: Bundle, wanted: Mark, from: Side?) -> List<Address> {
+  // Each address names a tube that has this mark, as `mark` would find it, and none is left out.
+  claim if succeeds {
+    every address in result {
+      address.side == from and any spot: Spot {
+        bundle.sheet.at(spot) == :tube(wanted) and address.names_spot(spot, bundle)
+      }
+    }
+  }
+
+  claim if succeeds {
+    every spot: Spot { covers(result, spot, bundle, wanted) }
+  }
+
+  claim if fails {
+    any spot: Spot {
+      bundle.sheet.at(spot) == :tube(wanted)
+        and bundle.sheet.lines[spot.y].row is some(row)
+        and is_repeated(bundle.sheet, row)
+    }
+  }
+
   side = from else bundle.side()
   var addresses = List<Address>()
   for y, line in bundle.sheet.lines {
+    invariant every spot: Spot {
+      if spot.y < y { covers(addresses, spot, bundle, wanted) }
+    }
+
     for step in 0..line.cells.size {
+      invariant every spot: Spot {
+        if spot.y < y
+            or (spot.y == y
+              and 0 <= spot.x < line.cells.size
+              and line.column_from(side, spot.x) < step) {
+          covers(addresses, spot, bundle, wanted)
+        }
+      }
+
       spot = Spot { y, x: line.column_from(side, step) }
       if bundle.sheet.at(spot) != :tube(wanted) { continue }
       (row, position) = bundle.sheet.address_of(spot, side)

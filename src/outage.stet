@@ -54,6 +54,9 @@ fn has_empty_field(fields: Str) -> Bool {
 }
 
 fn parse_from(words: [Str]) -> Entry? {
+  claim result is none | some(:count_from(_))
+  claim every side: Side? { (result == :count_from(side)) == says_from(words, side) }
+
   [first_word, side_word] = words else return none
   if not first_word.equals_no_case_ascii("from") { return none }
   if side_word.equals_no_case_ascii("map") { return :count_from(none) }
@@ -145,7 +148,12 @@ pub fn read_entries(list: [u8]) -> List<Entry> {
     and every index, line in lines { is_read_as(line, side_after(result[..index]), result[index]) }
 
   var entries = List<Entry>(), side: Side? = none
-  for line in plain_text(list).lines() {
+  for index, line in plain_text(list).lines() {
+    invariant entries.size == index and side == side_after(entries)
+    invariant every done in 0..index {
+      is_read_as(lines[done], side_after(entries[..done]), entries[done])
+    }
+
     entry = read_entry(line, side)
     if entry is :count_from(new_side) { side = new_side }
     entries.push(entry)
@@ -155,17 +163,20 @@ pub fn read_entries(list: [u8]) -> List<Entry> {
 }
 
 // The tube is at this address, in a row whose number no other row of its bundle has.
-pub spec fn Address.names(self, tube: Tube, bundles: [Bundle]) -> Bool {
-  tube.bundle < bundles.size
-    and bundles[tube.bundle].name == @bundle
+pub spec fn Address.names_spot(self, spot: Spot, bundle: Bundle) -> Bool {
+  bundle.name == @bundle
     and has_address(
-      bundles[tube.bundle].sheet,
-      tube.spot,
+      bundle.sheet,
+      spot,
       @row,
       @position,
-      @side else bundles[tube.bundle].side(),
+      @side else bundle.numbering else :inlet_left,
     )
-    and not is_repeated(bundles[tube.bundle].sheet, @row)
+    and not is_repeated(bundle.sheet, @row)
+}
+
+pub spec fn Address.names(self, tube: Tube, bundles: [Bundle]) -> Bool {
+  tube.bundle < bundles.size and @names_spot(tube.spot, bundles[tube.bundle])
 }
 
 fn find_tube(bundles: [Bundle], address: Address) -> Tube {

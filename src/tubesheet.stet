@@ -80,6 +80,16 @@ fn Line.find_position(self, position: Int, side: Side) -> Size? {
 
   var passed = 0
   for step in 0..@cells.size {
+    invariant if side.starts_at_inlet_left {
+      passed == @cells[..step].count(cell => cell is :tube(_) | :hole)
+    } else {
+      passed == @cells[@cells.size - step..].count(cell => cell is :tube(_) | :hole)
+    }
+
+    invariant every done in 0..@cells.size {
+      if @column_from(side, done) < step { not is_at_position(@cells, done, position, side) }
+    }
+
     x = @column_from(side, step)
     if @cells[x].has_position() {
       passed += 1
