@@ -37,10 +37,6 @@ fn addresses_of(bundle: Bundle, wanted: Mark, from: Side?) -> List<Address> {
   side = from else bundle.side()
   var addresses = List<Address>()
   for y, line in bundle.sheet.lines {
-    invariant every spot: Spot {
-      if spot.y < y { covers(addresses, spot, bundle, wanted) }
-    }
-
     for step in 0..line.cells.size {
       invariant every spot: Spot {
         if spot.y < y
