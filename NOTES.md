@@ -1,28 +1,28 @@
 # Notes
 
 ## Open questions
-- **Is a line that has only holes a row?** Here it needs no number. If the inlet view gives it one,
-  it's a row: its addresses are refused as holes, and so are a second row's that has that number.
-- **Should holes count in a bundle's spacing?** Here they're gaps, so a bundle whose rows are all like
-  `o . o . o` is refused as too widely spaced.
-- **Is `1 | o . o |` a note when it's in no end view?** Here it is, unless it's in a `+---+` box that
-  has a title. There it's refused, since a bundle whose titles are mistyped would go uncounted.
+- **Should a total be widened if that would push along what follows it on its line?** The ticket
+  widens every total, but rule 6 keeps each character in its column. Here the rule wins: a total grows
+  over the blanks after it, and if there are too few, as in `[plugged:9][tubes:57]`, the map is still
+  refused. `list` refuses it too, since `mark` would refuse its list (rule 11).
 
 ## Rules that must always hold
 1. Both end views agree about every tube.
-2. Every printed total equals the marks drawn.
+2. Every printed total equals the marks drawn, with all of its digits.
 3. An address that doesn't identify exactly one tube is refused. Positions count a row's tubes and
    holes from the list's side, or else the bundle's, or else the condenser's, or else `inlet-left`.
 4. The tubes on my list are plugged or restored, and no others are.
 5. A tube is marked for inspection just when it's sound and its physical neighbors surround it with
    plugs. Surrounded means more than half of them, and a support shields a tube.
-6. No character shifts out of its column, and my notes, holes and numbering stay as I wrote them.
+6. No character shifts out of its column, except the `]` of a total that's widened. My notes, holes
+   and numbering stay as I wrote them.
 7. The map takes my whole list or none of it, even if the run is refused or cut short.
 8. An empty cell never makes another tube get marked.
 9. A map that's refused is left byte for byte as it was.
 10. However its lines count, a list never both plugs and restores one tube.
 11. Whatever `list` prints, from any side, plugs exactly the same tubes again when it's marked on that
     map with its plugs taken out.
+12. Once a map has been saved, `check` finds it up to date.
 
 ## Other rules
 The list:
@@ -50,7 +50,12 @@ The map:
 - A tab counts as a space in or beside a title that's between box-drawing characters.
 - A bundle in such a box is a note, and left out of the totals, if its title is mistyped or has a name
   such as `Süd`, or its box is in an old code page and not UTF-8.
-- A numbered row of tubes between two `|` is refused unless it's in a titled frame.
+- A numbered row of tubes between two `|` is refused unless it's in a titled frame. One that has a
+  hole, such as `1 | o . o |`, is a note when it's in no end view, unless it's in a `+---+` box that
+  has a title.
+- A line that has only holes needs no number. If the inlet view gives it one, it's a row: its
+  addresses are refused as holes, and so are a second row's that has that number.
+- Holes are gaps in a bundle's spacing, so one whose rows are all like `o . o . o` is refused.
 - The views may differ in a `?`, and in which symbol draws a support.
 - Every `?` is worked out afresh in each run, so one that was drawn by hand is cleared, and reported,
   unless its tube is surrounded.
@@ -66,6 +71,9 @@ The map:
 Totals:
 - `sound` includes the tubes that are marked `?`. A tube counts once, though it's drawn twice.
 - A total can be left blank. One that changes is aligned to the right of its brackets.
+- A total whose number doesn't fit is widened to just its digits, and is never narrowed.
+- A widened total can use up every blank before a note or another total, but has to leave one before
+  a row's number. A tab that it covers is taken out, and one that it partly covers stays.
 - `[row …]` belongs to the nearest view to its left, or if there's none, to its right. So between two
   bundles it's the left one's, even if it's closer to the right one, or the left one has only a
   baffle on that line, which counts as 0. It always means that row, even if a bundle is named ROW.
