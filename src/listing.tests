@@ -31,8 +31,9 @@ test "a repeated row is refused just when it has a tube to print" {
     == "from map\nplug A 5 1\n"
 }
 
-test "a total that has no room is refused, as it is by mark" {
-  expect listing(small_map + "[tubes:1]", none) fails Flaw {
-    message: "line 7, column 8: there's no room for 14: widen this total",
+test "a total that has no room is only refused if mark can't widen it" {
+  expect listing(small_map + "[tubes:1]", none) == "from map\nplug A 2 1\n"
+  expect listing(small_map + "[tubes:1](2019)", none) fails Flaw {
+    message: "line 7, column 8: there's no room for 14: widen this total by hand, since what follows it has to move",
   }
 }

@@ -8,9 +8,12 @@ import ./outage {
 import ./page { Page, is_unshifted }
 import ./totals { Total, columns_are_digits, find_totals }
 import ./tubesheet { Spot }
+import ./widening { plan_widening }
 
 pub data Marking {
   map: List<u8>,
+  // The new map before any total is widened.
+  typed: ProofOnly<List<u8>>,
   before: List<Bundle>,
   // For each bundle, the tubes that had a `?` in just one view before the run.
   half_marked: List<Set<Spot>>,
@@ -66,14 +69,19 @@ fn reads_back(map: [u8], expected: [Bundle]) -> Bool {
 
 pub fn mark(map: [u8], list: [u8]) -> Marking {
   claim if succeeds { reads_back(result.map, result.after) }
-  claim if succeeds { is_unshifted(map, result.map) }
+  claim if succeeds { is_unshifted(map, result.typed) }
 
   // The run starts from what's on the map, and changes only its tubes' marks and its totals'
   // digits.
   claim if succeeds { result.before == read_bundles(Page.new(map)) }
   claim if succeeds { result.totals == find_totals(Page.new(map), result.before) }
   claim if succeeds {
-    keeps_notes(Page.new(map), result.before, result.totals, result.map)
+    keeps_notes(Page.new(map), result.before, result.totals, result.typed)
+  }
+
+  // After that, it only widens totals.
+  claim if succeeds {
+    result.map == plan_widening(Page.new(map), result.totals, result.after).apply(result.typed)
   }
 
   // No bundle or tube is added, lost or moved.
@@ -138,6 +146,7 @@ pub fn mark(map: [u8], list: [u8]) -> Marking {
   var after = copy before
   carry_out(orders, edit after)
   for edit bundle in after { bundle.sheet = with_inspection_marks(bundle.sheet) }
+  widening = plan_widening(page, totals, after)
 
   spec first = page
   prove every index, bundle in after { bundle.has_tubes_of(before[index]) }
@@ -154,6 +163,15 @@ pub fn mark(map: [u8], list: [u8]) -> Marking {
     total.draw(after, edit page)
   }
 
-  if not reads_back(page.bytes, after) { panic("the new map doesn't read back as it was drawn") }
-  Marking { map: page.bytes, before, half_marked, after, orders, totals }
+  new_map = widening.apply(page.bytes)
+  if not reads_back(new_map, after) { panic("the new map doesn't read back as it was drawn") }
+  Marking {
+    map: new_map,
+    typed: proof_only(page.bytes),
+    before,
+    half_marked,
+    after,
+    orders,
+    totals,
+  }
 }

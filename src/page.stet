@@ -20,7 +20,7 @@ pub type Page {
   // One byte for each column of each line.
   pub readonly lines: List<List<u8>>,
   // Where each of those columns' characters starts in `bytes`.
-  offsets: List<List<Size>>,
+  pub readonly offsets: List<List<Size>>,
   pub readonly original: ProofOnly<List<u8>>,
 }
   claim is_unshifted(@original, @bytes)

@@ -56,7 +56,8 @@ fn rows_of(marking: Marking) -> List<List<Text>> {
     value = total.value(marking.after)
     if total.printed == value { continue }
     old_value = total.printed.map(printed => "{printed}") else "blank"
-    rows.push(["total", "{old_value} -> {value}", "{total.start}"])
+    remark = if total.extra_digits(marking.after).is_empty() { "" } else { " (widened)" }
+    rows.push(["total", "{old_value} -> {value}", "{total.start}{remark}"])
   }
 
   rows

@@ -251,6 +251,16 @@ pub fn Total.value(self, bundles: [Bundle]) -> Int {
   }
 }
 
+pub fn Total.closing_bracket(self) -> Place {
+  Place { line: @start.line, column: @start.column + @width }
+}
+
+// The last digits of its value, for which it has no columns. It's empty if the value fits.
+pub fn Total.extra_digits(self, bundles: [Bundle]) -> Text {
+  digits = "{@value(bundles)}"
+  digits[min(@width, digits.size)..]
+}
+
 // The byte at `offset` is between its colon and its closing bracket.
 pub spec fn Total.has_column_at(self, page: Page, offset: Int) -> Bool {
   any place: Place {
@@ -276,19 +286,15 @@ spec fn Total.changes_only_its_digits(self, before: Page, after: Page) -> Bool {
   }
 }
 
-// A total that's already right is left as it was typed. Any other is aligned to the right.
+// A total that's already right is left as it was typed. Any other is aligned to the right, and
+// gets all but its extra digits.
 pub fn Total.draw(self, bundles: [Bundle], edit page: Page) {
   claim @changes_only_its_digits(old page, page)
 
   value = @value(bundles)
   if @printed == value { return }
 
-  digits = "{value}"
-  if digits.size > @width {
-    fail @start.flaw("there's no room for {value}: widen this total")
-  }
-
-  for index, byte in digits.pad_start(@width).bytes {
+  for index, byte in "{value}".pad_start(@width).bytes[..@width] {
     place = Place { line: @start.line, column: @start.column + index }
     prove index < @width
     prove if (old page).offset(place.line, place.column) is some(offset) {

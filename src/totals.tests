@@ -1,4 +1,5 @@
 import ./bundles { read_bundles }
+import ./widening { plan_widening }
 
 const two_bundles = """
                   +- Bundle A inlet --+                  +- Bundle B inlet --+
@@ -18,12 +19,13 @@ fn refreshed(text: Str) -> Text {
   var page = Page.new(text)
   {
     bundles = read_bundles(page)
-    for total in find_totals(page, bundles) { total.draw(bundles, edit page) }
+    totals = find_totals(page, bundles)
+    widening = plan_widening(page, totals, bundles)
+    for total in totals { total.draw(bundles, edit page) }
+    widening.apply(page.bytes).utf8_lossy()
   } catch flaw {
-    return flaw.message
+    flaw.message
   }
-
-  page.bytes.utf8_lossy()
 }
 
 fn with_foot(foot: Str) -> Text { refreshed(two_bundles + foot).trim_prefix(two_bundles) }
@@ -79,9 +81,7 @@ test "a number that's struck through isn't typed over" {
     == "line 7, column 1: expected only digits and spaces after this total's colon"
 }
 
-test "a total that has no room is refused" {
-  expect with_foot("[plugged:]") == "line 7, column 10: there's no room for 3: widen this total"
-}
+test "a total that has no room is widened" { expect with_foot("[plugged:]") == "[plugged:3]" }
 
 fn good_label() -> Text {
   each("", "row ", "A ", " b\t") + each("tubes", "Plugged", "SOUND", "inspect")
