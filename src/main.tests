@@ -589,6 +589,13 @@ test "only a total that doesn't fit is widened, even on a last line with no end"
   })
 }
 
+test "a total that would push a note out of its column is refused" with scenarios {
+  expect_refusal(
+    one_plug + "[plugged:]\n[tubes:](as built)\n",
+    "line 5, column 8: there's no room for 5: widen this total by hand, since what follows it has to move",
+  )
+}
+
 test "a dry run reports a total that a restored tube would widen" with scenarios {
   map = """
     UNIT 5

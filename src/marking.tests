@@ -44,12 +44,13 @@ test "the last check notices a wrong mark or total, or views that disagree" {
   expect not reads_back(small_map_marked.replace("# ? X X |", "# ? X o |"), after)
 }
 
-test "a total that outgrows its brackets refuses the run" {
+test "a total that outgrows its brackets refuses the run only if it has nothing to grow over" {
   list = small_list + "plug A 1 3\nplug A 1 4\nplug A 2 2\nplug A 2 4\nplug A 2 5\n"
-  expect mark(small_map.replace("[plugged: 1]", "[plugged:1]"), list) fails Flaw {
+  expect mark(small_map.replace("[plugged: 1] ", "[plugged:1]"), list) fails Flaw {
     message: "line 1, column 25: there's no room for 10: widen this total by hand, since what follows it has to move",
   }
 
+  expect marked(small_map.replace("[plugged: 1]", "[plugged:1] "), list) == marked(small_map, list)
   expect marked(small_map, list).contains("[plugged:10]")
 }
 

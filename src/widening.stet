@@ -1,27 +1,44 @@
 // Makes room for the totals that have outgrown their brackets. The digits that fit are typed over
-// the page as usual, and the rest are put in before the ].
+// the page as usual, and the rest are put in before the ]. That moves right over the blanks that
+// follow it, which are taken out, so the rest of the line stays in its columns.
 import ./bundles { Bundle }
-import ./page { Page, Place }
+import ./page { Page, Place, is_blank }
 import ./totals { Total }
 
-// The digits to put in before the byte at each offset.
-pub data Widening { added: Map<Size, Text> }
+// The digits to put in before the byte at each offset, and the offsets of the blanks to take out.
+pub data Widening { added: Map<Size, Text>, dropped: Set<Size> }
+
+// Whether a row's number is written from this very place, and so needs the blank that's before it.
+fn starts_row_number(page: Page, place: Place, bundles: [Bundle]) -> Bool {
+  bundles.any(bundle => [bundle.inlet, bundle.outlet].any(frame => {
+    bundle.sheet.lines.get(place.line - frame.top)?.row is not none
+      and page.lines[place.line].slice(place.column, frame.left - 1) is some(margin)
+      and margin.trim_end().parse_digits(10) is not none
+  }))
+}
 
 // `page` is the one that the totals were read from.
 pub fn plan_widening(page: Page, totals: [Total], bundles: [Bundle]) -> Widening {
-  var widening = Widening { added: Map() }
+  var widening = Widening { added: Map(), dropped: Set() }
   for total in totals {
     digits = total.extra_digits(bundles)
     if digits.is_empty() { continue }
 
     Place { line, column } = total.closing_bracket()
-    if column + 1 < page.lines[line].size {
+    (columns, offsets) = (page.lines[line], page.offsets[line])
+    end = column + 1 + digits.size
+    if not columns[column + 1..].first_items(digits.size).all(is_blank)
+        or starts_row_number(page, Place { line, column: end }, bundles) {
       fail total.start.flaw(
         "there's no room for {total.value(bundles)}: widen this total by hand, since what follows it has to move"
       )
     }
 
-    widening.added[page.offsets[line][column]] = digits
+    widening.added[offsets[column]] = digits
+    for covered in column + 1..min(end, columns.size) {
+      // A tab that reaches beyond the new ] stays, and ends at the same stop.
+      if offsets.get(end) != offsets[covered] { widening.dropped.add(offsets[covered]) }
+    }
   }
 
   widening
@@ -33,7 +50,7 @@ pub fn Widening.apply(self, bytes: [u8]) -> List<u8> {
   var widened = List<u8>()
   for offset, byte in bytes {
     if @added.get(offset) is some(digits) { widened.extend(digits) }
-    widened.push(byte)
+    if not @dropped.has(offset) { widened.push(byte) }
   }
 
   widened

@@ -1,0 +1,66 @@
+import ./marking { mark }
+import ./page { Flaw }
+import ./samples { map_of }
+
+// Returns the new map, or else the flaw.
+fn marked(map: Str) -> Text {
+  marking = mark(map, "") catch Flaw(flaw) { return flaw.message }
+  marking.map.utf8_lossy()
+}
+
+// Marks a map of 100 sound tubes, which has this as its first line.
+fn with_heading(heading: Str) -> Text {
+  body = "\n" + map_of(List.filled(10, "o o o o o o o o o o"))
+  marked(heading + body).trim_suffix(body)
+}
+
+fn no_room(place: Str, value: Int) -> Text {
+  "{place}: there's no room for {value}: widen this total by hand, since what follows it has to move"
+}
+
+test "a total grows by as many digits as it lacks" {
+  expect with_heading("[tubes:{each("", " ", "9", " 9", "9 ", "99")}]") == "[tubes:100]"
+}
+
+test "a total grows over the spaces after it, and the rest of its line stays put" {
+  expect with_heading("[tubes:9]    note") == "[tubes:100]  note"
+  expect with_heading("[tubes:9]  2019") == "[tubes:100]2019"
+  expect with_heading("[tubes:9] \r") == "[tubes:100]\r"
+  expect with_heading("[tubes:]    [A sound:99]  [plugged: 7] [inspect:]")
+    == "[tubes:100] [A sound:100] [plugged: 0] [inspect:0]"
+}
+
+test "a tab is only taken out once it's wholly covered" {
+  expect with_heading("[tubes:9]\tnote") == "[tubes:100]\tnote"
+  expect with_heading("     [tubes:9]\tnote") == "     [tubes:100]note"
+  expect with_heading("      [tubes:9]\t\tnote") == "      [tubes:100]\tnote"
+}
+
+test "invisible characters in and after a widened total are kept" {
+  expect with_heading("[tubes:\u{200b}9]\u{200b}  \u{200b}note")
+    == "[tubes:\u{200b}100]\u{200b}\u{200b}note"
+}
+
+test "a total never grows over anything but blanks" {
+  expect with_heading(
+    "[tubes:9] {each("note", "[sound:100]", "0", "]", "復", "\u{a0}", " \u{336}")}"
+  ) == no_room("line 1, column 8", 100)
+}
+
+// Each margin is 16 columns wide.
+fn with_margins(left: Str, middle: Str) -> Text {
+  space = " ".repeat(16)
+  """
+    {space}+- Bundle A inlet --+{space}+- Bundle A outlet -+
+    {left}|o o o o o o o o o o|{middle}|o o o o o o o o o o|
+    {space}+-------------------+{space}+-------------------+
+    """
+}
+
+test "a total grows towards a frame, but not up against its row's number" {
+  (plain, roomy, tight) = ("              1 ", "[row tubes:9]  1", "[row tubes:9] 1 ")
+  expect marked(with_margins(roomy, roomy)) == with_margins("[row tubes:10] 1", "[row tubes:10] 1")
+  expect marked(with_margins(tight, plain)) == no_room("line 2, column 12", 10)
+  expect marked(with_margins(plain, tight)) == no_room("line 2, column 49", 10)
+  expect marked(with_margins("[tubes:9] 0   1 ", plain)) == with_margins("[tubes:10]0   1 ", plain)
+}
