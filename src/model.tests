@@ -146,7 +146,17 @@ fn Model.is_widely_spaced(self) -> Bool {
 
 fn Model.count(self, kind: Hole) -> Int { @holes.sum(row => row.count(hole => hole == kind)) }
 
-fn total(label: Str, value: Int) -> Text { "[{label}:{"{value}".pad_start(3)}]" }
+type Room = Int where 0 <= it <= 3
+
+// Each total was drawn with `room` columns. A number that needs more is left out until a run has
+// widened its total.
+data Brackets { room: Room = 3, is_widened: Bool = false }
+
+// However wide it is, what follows it starts in the same column.
+fn Brackets.total(self, label: Str, value: Int) -> Text {
+  number = if @is_widened or "{value}".size <= @room { "{value}" } else { "" }
+  "[{label}:{number.pad_start(@room)}]".pad_end("[{label}:999]".size)
+}
 
 fn setting(label: Str, side: Side?) -> Text {
   if side is some(chosen) { "[{label}: {chosen.text()}]" } else { "" }
@@ -162,14 +172,14 @@ fn Model.draw_row(self, row: Int) -> Text {
 }
 
 // All of a view's lines are equally wide. Its notes look like tubes and numbers.
-fn Model.draw_view(self, name: Str, end: Str) -> List<Text> {
+fn Model.draw_view(self, name: Str, end: Str, brackets: Brackets) -> List<Text> {
   margin = " ".repeat(29)
   var lines: List<Text> = ["  +{"- Bundle {name} {end} ".pad_end(view_width, '-')}+{margin}"]
   for row, holes in @holes {
     if row == @baffle { lines.push("  |{"=".repeat(view_width)}|{margin}") }
     inlet = @draw_row(row)
     drawing = if end == "inlet" { inlet } else { inlet.bytes.reversed().utf8_lossy() }
-    plugged = total("row plugged", holes.count(hole => hole == :plugged))
+    plugged = brackets.total("row plugged", holes.count(hole => hole == :plugged))
     lines.push("{@number(row)} |{drawing}| {plugged} X o ? ±1  ")
   }
 
@@ -180,8 +190,8 @@ fn side_by_side(left: [Text], right: [Text]) -> List<Text> {
   List.filled_by(left.size, line => left[line] + right[line])
 }
 
-fn Model.draw(self, name: Str) -> Text {
-  (inlet, outlet) = (@draw_view(name, "inlet"), @draw_view(name, "outlet"))
+fn Model.draw(self, name: Str, brackets: Brackets) -> Text {
+  (inlet, outlet) = (@draw_view(name, "inlet", brackets), @draw_view(name, "outlet", brackets))
   space = List.filled(2, " ".repeat(inlet[0].size))
   lines = match @arrangement {
     :right => side_by_side(inlet, outlet)
@@ -192,16 +202,24 @@ fn Model.draw(self, name: Str) -> Text {
   }
 
   "{lines.join("\n")}\n"
-    + total("{name} sound", @count(:sound) + @count(:inspect))
-    + total("{name} inspect", @count(:inspect))
+    + brackets.total("{name} sound", @count(:sound) + @count(:inspect))
+    + brackets.total("{name} inspect", @count(:inspect))
     + setting("{name} numbering", @side)
 }
 
-fn draw(models: [Model; 2], condenser_side: Side?, line_end: LineEnd) -> Text {
-  plugged = total("plugged", models.sum(model => model.count(:plugged)))
-  tubes = total("tubes", models.sum(model => model.holes.sum(row => row.count(is_tube))))
+fn draw(
+  models: [Model; 2],
+  condenser_side: Side?,
+  line_end: LineEnd,
+  brackets: Brackets = Brackets {},
+) -> Text {
+  plugged = brackets.total("plugged", models.sum(model => model.count(:plugged)))
+  tubes = brackets.total("tubes", models.sum(model => model.holes.sum(row => row.count(is_tube))))
   heading = plugged + tubes + setting("numbering", condenser_side)
-  "{heading}\n{models[0].draw("A")}\n{models[1].draw("B")}\n".replace("\n", line_end.text)
+  "{heading}\n{models[0].draw("A", brackets)}\n{models[1].draw("B", brackets)}\n".replace(
+    "\n",
+    line_end.text,
+  )
 }
 
 fn From.text(self) -> Text {
@@ -250,8 +268,9 @@ test "a run matches the model" (
   side: Side?,
   entries: List<Entry>,
   line_end: LineEnd,
+  room: Room,
 ) {
-  map = draw(models, side, line_end)
+  map = draw(models, side, line_end, Brackets { room })
   if models.find_where(model => model.is_widely_spaced()) is some(index) {
     expect flaw_in(map, list_of(entries)).contains("bundle {["A", "B"][index]}'s spacing")
     return
@@ -281,7 +300,8 @@ test "a run matches the model" (
   expect refused_lines(map, list_of(entries)) == refused
 
   for edit model in expected { model.inspect() }
-  expect mark(map, accepted).map.utf8_lossy() == draw(expected, side, line_end)
+  expect mark(map, accepted).map.utf8_lossy()
+    == draw(expected, side, line_end, Brackets { room, is_widened: true })
 }
 
 // Returns none if a tube to be printed is in a row whose number is repeated.
@@ -314,6 +334,7 @@ test "a listing matches the model, and plugs the same tubes again" (
   models: [Model; 2],
   side: Side?,
   from: From,
+  room: Room,
 ) {
   var inspected = models
   for edit model in inspected { model.inspect() }
@@ -324,7 +345,7 @@ test "a listing matches the model, and plugs the same tubes again" (
   }
 
   option = if from is :side(chosen) { find_side(chosen.text()) } else { none }
-  list = listing(draw(models, side, :lf), option) catch Flaw(_) {
+  list = listing(draw(models, side, :lf, Brackets { room }), option) catch Flaw(_) {
     expect expected is none
     return
   }

@@ -64,3 +64,62 @@ test "a total grows towards a frame, but not up against its row's number" {
   expect marked(with_margins(plain, tight)) == no_room("line 2, column 49", 10)
   expect marked(with_margins("[tubes:9] 0   1 ", plain)) == with_margins("[tubes:10]0   1 ", plain)
 }
+
+table Piece  | text: Str {
+  space      | " "
+  spaces     | "   "
+  tab        | "\t"
+  note       | "é"
+  digit      | "7"
+  invisible  | "\u{200b}"
+  no_columns | "[tubes:]"
+  one_column | "[A sound:9]"
+  wide       | "[tubes:100]"
+}
+
+// The character in each column of a line that's made of pieces.
+fn columns_of(line: Str) -> List<Char> {
+  var columns = List<Char>()
+  for character in line.chars {
+    match character {
+      '\t' => columns.grow_by(8 - columns.size % 8, ' ')
+      '\u{200b}' => {}
+      else => columns.push(character)
+    }
+  }
+
+  columns
+}
+
+// Writes "100]" after each colon, as if with a pen. Returns none if that would spoil anything.
+fn written_over(before: [Char]) -> List<Char>? {
+  var columns = copy before
+  for colon, character in before {
+    if character != ':' { continue }
+    bracket = colon + try before[colon..].find(']')
+    if before[bracket + 1..].first_items(colon + 4 - bracket).any(other => other != ' ') {
+      return none
+    }
+
+    columns.grow_to(colon + 5, ' ')
+    for index, written in "100]".char_list() { columns[colon + 1 + index] = written }
+  }
+
+  columns
+}
+
+test "totals are widened just when nothing has to shift, and the map is then up to date" (
+  pieces: List<Piece>,
+  gap: Piece,
+) {
+  heading = pieces.map(piece => piece.text).join(each("", gap.text))
+  new_heading = with_heading(heading)
+  expected = written_over(columns_of(heading)) else {
+    expect new_heading.contains("there's no room for 100")
+    return
+  }
+
+  expect columns_of(new_heading) == expected
+  expect new_heading.count("\u{200b}") == heading.count("\u{200b}")
+  expect with_heading(new_heading) == new_heading
+}
