@@ -8,7 +8,7 @@ import ./outage {
 import ./page { Page, is_unshifted }
 import ./totals { Total, columns_are_digits, find_totals }
 import ./tubesheet { Spot }
-import ./widening { plan_widening }
+import ./widening { keeps_columns, plan_widening }
 
 pub data Marking {
   map: List<u8>,
@@ -90,6 +90,12 @@ pub fn mark(map: [u8], list: [u8]) -> Marking {
       and every index, bundle in result.after { bundle.has_tubes_of(result.before[index]) }
   }
 
+  // Whatever is widened, the rest of the map stays in its columns.
+  claim if succeeds {
+    result.map == result.typed
+      or keeps_columns(Page.new(map), Page.new(result.map), result.totals, result.after)
+  }
+
   // In the new map, each inlet view shows the tubes as they are now, and its outlet is its mirror.
   claim if succeeds {
     every bundle in result.after { bundle.is_shown_on(Page.new(result.map)) }
@@ -165,6 +171,10 @@ pub fn mark(map: [u8], list: [u8]) -> Marking {
 
   new_map = widening.apply(page.bytes)
   if not reads_back(new_map, after) { panic("the new map doesn't read back as it was drawn") }
+  if new_map != page.bytes and not keeps_columns(Page.new(map), Page.new(new_map), totals, after) {
+    panic("widening a total has moved something out of its column")
+  }
+
   Marking {
     map: new_map,
     typed: proof_only(page.bytes),

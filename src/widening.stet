@@ -55,3 +55,25 @@ pub fn Widening.apply(self, bytes: [u8]) -> List<u8> {
 
   widened
 }
+
+// Whether each column shows what it did, unless it has a tube's mark on both pages, or it's in a
+// total, from just after the colon up to the new ].
+pub fn keeps_columns(before: Page, after: Page, totals: [Total], bundles: [Bundle]) -> Bool {
+  var in_totals = Set<Place>()
+  for total in totals {
+    end = total.closing_bracket().column + total.extra_digits(bundles).size
+    for column in total.start.column..=end { in_totals.add(Place { ..total.start, column }) }
+  }
+
+  if after.lines.size != before.lines.size { return false }
+  for line, columns in before.lines {
+    for column in 0..max(columns.size, after.lines[line].size) {
+      place = Place { line, column }
+      (was, now) = (before.at(place), after.at(place))
+      is_kept = was == now or (was is 'o' | 'X' | '?' and now is 'o' | 'X' | '?')
+      if not is_kept and not in_totals.has(place) { return false }
+    }
+  }
+
+  true
+}

@@ -65,6 +65,22 @@ test "a total grows towards a frame, but not up against its row's number" {
   expect marked(with_margins("[tubes:9] 0   1 ", plain)) == with_margins("[tubes:10]0   1 ", plain)
 }
 
+test "the last check notices a character that has left its column" {
+  body = "\n" + map_of(["o o o o o o o o o o"])
+  map = "[tubes:9]  2019\t復 x" + body
+  marking = mark(map, "")
+  (heading, is_kept) = each(
+    ("[tubes:10] 2019\t復 x", true),
+    ("[tubes:10]  2019\t復 x", false),
+    ("[tubes:10]2019 \t復 x", false),
+    ("[tubes:10] 2019\t 復x", false),
+    ("[tubes:10] 2019\t復 ", false),
+    ("[tubes:10] 2019\t復 x\n", false),
+  )
+  expect keeps_columns(Page.new(map), Page.new(heading + body), marking.totals, marking.after)
+    == is_kept
+}
+
 table Piece  | text: Str {
   space      | " "
   spaces     | "   "
