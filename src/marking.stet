@@ -79,9 +79,16 @@ pub fn mark(map: [u8], list: [u8]) -> Marking {
     keeps_notes(Page.new(map), result.before, result.totals, result.typed)
   }
 
-  // After that, it only widens totals.
+  // After that, it only widens the totals that don't fit.
   claim if succeeds {
-    result.map == plan_widening(Page.new(map), result.totals, result.after).apply(result.typed)
+    widening = plan_widening(Page.new(map), result.totals, result.after)
+    widening.only_widens(Page.new(map), result.totals)
+      and result.map == widening.applied_to(result.typed)
+  }
+
+  claim if succeeds
+      and every total in result.totals { total.extra_digits(result.after).is_empty() } {
+    result.map == result.typed
   }
 
   // No bundle or tube is added, lost or moved.

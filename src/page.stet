@@ -59,11 +59,11 @@ pub spec fn Page.offset(self, line: Int, column: Int) -> Size? {
   (try @offsets.get(line)).get(column)
 }
 
-// Each plain character in the lines is the byte at its offset.
+// Each plain character or tab in the lines is the byte at its offset.
 spec fn are_in_step(bytes: [u8], lines: [List<u8>], offsets: [List<Size>]) -> Bool {
   lines.size == offsets.size and every line, columns in lines {
     columns.size == offsets[line].size and every column, byte in columns {
-      if 32 <= byte <= 126 { bytes.get(offsets[line][column]) == byte }
+      if 32 <= byte <= 126 or byte == '\t' { bytes.get(offsets[line][column]) == byte }
     }
   }
 }

@@ -255,8 +255,11 @@ pub fn Total.closing_bracket(self) -> Place {
   Place { line: @start.line, column: @start.column + @width }
 }
 
-// The last digits of its value, for which it has no columns. It's empty if the value fits.
+// The last digits of its value, for which it has no columns.
 pub fn Total.extra_digits(self, bundles: [Bundle]) -> Text {
+  claim result.is_empty() == ("{@value(bundles)}".size <= @width)
+  claim every byte in result.bytes { byte is '0'..='9' }
+
   digits = "{@value(bundles)}"
   digits[min(@width, digits.size)..]
 }

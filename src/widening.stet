@@ -8,6 +8,8 @@ import ./totals { Total }
 // The digits to put in before the byte at each offset, and the offsets of the blanks to take out.
 pub data Widening { added: Map<Size, Text>, dropped: Set<Size> }
 
+pub fn Widening.is_empty(self) -> Bool { @added.is_empty() and @dropped.is_empty() }
+
 // Whether a row's number is written from this very place, and so needs the blank that's before it.
 fn starts_row_number(page: Page, place: Place, bundles: [Bundle]) -> Bool {
   bundles.any(bundle => [bundle.inlet, bundle.outlet].any(frame => {
@@ -17,8 +19,34 @@ fn starts_row_number(page: Page, place: Place, bundles: [Bundle]) -> Bool {
   }))
 }
 
+// The byte at `offset` is a blank, and only blanks are between it and `place`.
+spec fn is_blank_after(page: Page, place: Place, offset: Int) -> Bool {
+  page.bytes.get(offset) is some(' ' | '\t') and any column: Int {
+    place.column < column
+      and page.offset(place.line, column) == offset
+      and every x in place.column + 1..column { page.symbol(place.line, x) is ' ' | '\t' }
+  }
+}
+
+// It only adds digits, just before a total's ], and only drops blanks, just after one.
+pub spec fn Widening.only_widens(self, page: Page, totals: [Total]) -> Bool {
+  (every offset, digits in @added {
+    (every byte in digits.bytes { byte is '0'..='9' }) and any total in totals {
+      page.offset(total.start.line, total.closing_bracket().column) == offset
+    }
+  })
+    and every offset in @dropped {
+      any total in totals { is_blank_after(page, total.closing_bracket(), offset) }
+    }
+}
+
 // `page` is the one that the totals were read from.
 pub fn plan_widening(page: Page, totals: [Total], bundles: [Bundle]) -> Widening {
+  claim if succeeds and page.is_in_step() { result.only_widens(page, totals) }
+  claim if every total in totals { total.extra_digits(bundles).is_empty() } {
+    succeeds and result.is_empty()
+  }
+
   var widening = Widening { added: Map(), dropped: Set() }
   for total in totals {
     digits = total.extra_digits(bundles)
@@ -36,6 +64,13 @@ pub fn plan_widening(page: Page, totals: [Total], bundles: [Bundle]) -> Widening
 
     widening.added[offsets[column]] = digits
     for covered in column + 1..min(end, columns.size) {
+      prove if page.is_in_step() {
+        is_blank_after(page, total.closing_bracket(), offsets[covered])
+      } by {
+        prove page.offset(line, covered) == offsets[covered]
+        prove every x in column + 1..=covered { page.symbol(line, x) is ' ' | '\t' }
+      }
+
       // A tab that reaches beyond the new ] stays, and ends at the same stop.
       if offsets.get(end) != offsets[covered] { widening.dropped.add(offsets[covered]) }
     }
@@ -44,11 +79,24 @@ pub fn plan_widening(page: Page, totals: [Total], bundles: [Bundle]) -> Widening
   widening
 }
 
+pub spec fn Widening.applied_to(self, bytes: [u8]) -> [u8] {
+  claim if @is_empty() { result == bytes }
+
+  last = bytes.last() else return []
+  offset = bytes.size - 1
+  digits: [u8] = if @added.get(offset) is some(text) { text.bytes } else { [] }
+  @applied_to(bytes[..offset]) + digits + if @dropped.has(offset) { [] } else { [last] }
+}
+
 pub fn Widening.apply(self, bytes: [u8]) -> List<u8> {
-  if @added.is_empty() { return bytes }
+  claim result == @applied_to(bytes)
+
+  if @is_empty() { return bytes }
 
   var widened = List<u8>()
   for offset, byte in bytes {
+    invariant widened == @applied_to(bytes[..offset])
+
     if @added.get(offset) is some(digits) { widened.extend(digits) }
     if not @dropped.has(offset) { widened.push(byte) }
   }
