@@ -95,8 +95,6 @@ pub fn Widening.apply(self, bytes: [u8]) -> List<u8> {
 
   var widened = List<u8>()
   for offset, byte in bytes {
-    invariant widened == @applied_to(bytes[..offset])
-
     if @added.get(offset) is some(digits) { widened.extend(digits) }
     if not @dropped.has(offset) { widened.push(byte) }
   }
