@@ -3,9 +3,11 @@
 
 Eight runs mark the same file at once, each with a part of one list. The map has to end up as this
 script draws it. Then its plugs are listed from the outlet, and put back on a map that has none.
+Last, each of its 1,002 totals is cut down to no columns, and one run has to widen them all.
 """
 import os
 import random
+import re
 import subprocess
 
 BUNDLES, ROWS, HOLES, RUNS = "ABCD", 250, 205, 8
@@ -74,3 +76,17 @@ with open("map", "w") as file:
 subprocess.run([program, "mark", "map", "-"], input=listing, stdout=subprocess.DEVNULL, check=True)
 with open("map") as file:
     assert file.read() == draw(after), "the listing didn't plug the same tubes again"
+
+
+def with_numbers(text, number):
+    """Closes each total's ] up to number(digits), and keeps what follows it in its columns."""
+    return re.sub(r": *(\d+)\]", lambda field: f":{number(field[1])}]".ljust(len(field[0])), text)
+
+
+with open("map", "w") as file:
+    file.write(with_numbers(draw(after), lambda digits: ""))
+report = subprocess.check_output([program, "mark", "map"], text=True)
+assert report.count(" (widened)\n") == 2 + len(BUNDLES) * ROWS
+with open("map") as file:
+    assert file.read() == with_numbers(draw(after), str), "the totals weren't widened in place"
+subprocess.run([program, "check", "map"], stdout=subprocess.DEVNULL, check=True)
