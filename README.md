@@ -114,7 +114,11 @@ repeated.
   summary in the report ends with the side that the map sets, as in `, numbered from outlet-left`.
 - **Totals** are in square brackets, and count `tubes`, `plugged`, `sound` or `inspect`.
   `[plugged:   0]` is for the whole condenser, `[A plugged:  0]` for one bundle, and
-  `[row plugged: 0]` for the row beside it. Leave room: a number that doesn't fit is refused.
+  `[row plugged: 0]` for the row beside it.
+- **Widening.** A total whose number doesn't fit is widened, so `[plugged:9]` becomes `[plugged:10]`,
+  and its line in the report ends with `(widened)`. It's never narrowed. It grows over the spaces or
+  tabs after it, and the rest of its line stays in its columns. If something is in the way, as in
+  `[plugged:9](2019)`, or it would touch a row's number, the map is refused until you make room.
 - **Broken totals.** A good label is one of those four words, alone or after `row` or the name of a
   bundle on the map. Brackets that hold just a good label and digits are refused, with or without
   spaces, even `[plugged 2019]`. So is a `[`, a good label and a colon, with no `]` before the next
@@ -151,16 +155,20 @@ Most of the claims come together on `mark`, in src/marking.stet. They cover runs
 - *Totals.* Every `[words: digits]` is taken for a total, unless the map is refused. A total's value
   is the number of `o`, `X` or `?` symbols of its kind in the inlet views that it covers. A count
   that's written any other way may be taken for a note, and go stale.
-- *Notes.* The new map has the old one's bytes in the same places, except where a tube's mark has
-  replaced another on a tube, or a digit or a space has replaced another in a total. So notes,
-  settings, row numbers, holes and supports stay as written, and nothing shifts out of its column.
+- *Notes.* If every number fits, the new map has the old one's bytes in the same places, except where
+  a tube's mark has replaced another on a tube, or a digit or a space has replaced another in a total.
+  So notes, settings, row numbers, holes and supports stay as written, and nothing shifts out of its
+  column. If one doesn't fit, the only other changes are digits added just before a total's `]`, and
+  spaces or tabs taken out just after one.
 - *Saving.* A run updates one file at most once, with what `mark` makes of that file and the whole
   list. `check`, `list` and a dry run write nothing.
 
 **Checked on every run:** that the new map shows what was worked out. Before it's saved, it's read
 again from scratch, and the run stops if that check fails. It's proved that a map which passes has
 each tube's intended mark in the inlet view, the same mark opposite it in the outlet view, and
-totals that equal the symbols drawn. That the drawing always passes is only tested.
+totals that equal the symbols drawn. A run that widens a total also compares the old and new maps
+column by column, and stops if anything but a tube's mark or a total differs. That the drawing always
+passes these checks is only tested.
 
 **Only tested,** since the proofs start or stop there:
 - That the files which are read are the ones that you named.
@@ -171,6 +179,9 @@ totals that equal the symbols drawn. That the drawing always passes is only test
 - Refusing a bundle that's too widely spaced.
 - Finding a total that's blank or mistyped or has lost its colon or `]`, and which bundle or view its
   label refers to.
+- That just the totals that don't fit are widened, by no more than they need, and that one is only
+  refused if something is in its way.
+- That `check` finds a saved map up to date.
 - Finding the map's numbering for each bundle, and refusing a wrong one.
 - The order and the text of what `list` prints, and so that it plugs the same tubes again when it's
   marked on the map with its plugs taken out.
@@ -180,5 +191,5 @@ totals that equal the symbols drawn. That the drawing always passes is only test
   marks.
 
 Whole runs of `mark` and `list` are compared with a separate model on generated maps. Those have their
-views beside, above or below each other, supports between tubes, holes, baffles, repeated row numbers
-and every side. A script marks and lists a map of 200,000 tubes.
+views beside, above or below each other, supports between tubes, holes, baffles, repeated row numbers,
+totals that are too narrow and every side. A script marks, lists and widens a map of 200,000 tubes.
