@@ -131,61 +131,61 @@ repeated.
 Anything else outside the frames is a note. NOTES.md has the finer rules and the open questions.
 
 ## How sure it is
-Most of the claims come together on `mark`, in src/marking.stet. They cover runs that don't panic.
+A run reads the map and the list, works out the new marks and totals, and draws them. The proofs are
+mostly about the working out. The drawing is checked on every run, and much of the reading is only
+tested. So **the proofs hold for the bundles, row numbers, numbering and totals that were
+recognized.** One that's written another way may be taken for a note, with no warning, and REVIEWS.md
+has examples. Nor do they say that a run never crashes. Most of the claims are in src/marking.stet.
 
 **Proved:**
-- *The map.* Each frame that's found is read symbol for symbol, and belongs to a bundle. No two
-  bundles have the same name. A map is only accepted if each outlet view is its inlet view flipped
+- *The map.* Every symbol in an end view is read as it's drawn, and every view belongs to a bundle. No
+  two bundles have the same name. A map is only accepted if each outlet view is its inlet view flipped
   left to right, apart from a `?` or a support's symbol.
-- *The list.* A line is only skipped if it has no words before a `#`. Any other is malformed, has an
-  empty field, or is read as just the side, or the action, bundle, row and position, that it spells.
-  The list is refused just when a line is malformed or has an empty field, an address names no tube
-  or is in a row whose number is repeated, or a tube is both plugged and restored, from whichever
-  sides. An address that's accepted names exactly one tube on the whole map, and never a hole.
-- *Positions* count a row's tubes and holes from the side in the last `from` line. If there's none,
-  or it's `from map`, they count from the side that was found for the bundle, or else `inlet-left`.
-- *A list for the crew.* The addresses that `list` works out for a bundle name just its plugged tubes,
-  or just those to inspect, by the same rule that `mark` reads them by. Working them out is refused
-  just when one of those tubes is in a row whose number is repeated.
+- *The list.* Each line is read as it's written, or refused. Only blank lines and comments are skipped.
+  The list is blamed for a refusal only if a line is malformed or has an empty field, an address names
+  no tube or is in a row whose number is repeated, or a tube is both plugged and restored, from
+  whichever sides. Such a list is never accepted.
+- *Addresses.* One that's accepted names exactly one tube on the whole map, and never a hole. Its
+  position counts the row's tubes and holes from the side in the last `from` line above it. With no
+  such line, or after `from map`, it counts in the bundle's numbering, or else from `inlet-left`.
 - *Plugs.* Each listed tube ends up plugged or sound as the list says, and no other gains or loses a
   plug. No tube is added, lost or moved.
-- *Inspection.* After the list, the tubes to inspect are just the sound ones that have more plugged
-  neighbors than not. A tube's neighbors are those two columns away in its line, or at most one
-  column away in the next line up or down, that no support parts from it. It's their neighbor too.
-- *Totals.* Every `[words: digits]` is taken for a total, unless the map is refused. A total's value
-  is the number of `o`, `X` or `?` symbols of its kind in the inlet views that it covers. A count
-  that's written any other way may be taken for a note, and go stale.
-- *Notes.* If every number fits, the new map has the old one's bytes in the same places, except where
-  a tube's mark has replaced another on a tube, or a digit or a space has replaced another in a total.
-  So notes, settings, row numbers, holes and supports stay as written, and nothing shifts out of its
-  column. If one doesn't fit, the only other changes are digits added just before a total's `]`, and
-  spaces or tabs taken out just after one.
-- *Saving.* A run updates one file at most once, with what `mark` makes of that file and the whole
-  list. `check`, `list` and a dry run write nothing.
+- *Inspection.* After the list, a sound tube is to be inspected if more than half of its neighbors are
+  plugged, and not otherwise. Its neighbors are the tubes two columns away in its line, or at most one
+  column away in the line above or below, unless a support parts them.
+- *Totals.* Every `[words: number]` is taken for a total, unless the map is refused. A total's value is
+  the number of tubes of its kind in the row, bundle or condenser that it's taken to cover.
+- *Notes.* Only tubes' marks and totals' numbers are typed over. So notes, numbering, row numbers,
+  holes and supports stay as written, and if every number fits, nothing shifts out of its column.
+  Widening only adds digits just before a total's `]`, and takes out spaces or tabs just after one.
+- *Saving.* A run updates one file at most once, with the result of the whole list. `check`, `list`
+  and a dry run write nothing.
+- *A list for the crew,* in part. The step that finds a bundle's addresses names all of its plugged
+  tubes, or all of those to inspect, and no others, counting as `mark` does. It refuses only if one of
+  them is in a row whose number is repeated. The rest of `list` is only tested.
 
-**Checked on every run:** that the new map shows what was worked out. Before it's saved, it's read
-again from scratch, and the run stops if that check fails. It's proved that a map which passes has
-each tube's intended mark in the inlet view, the same mark opposite it in the outlet view, and
-totals that equal the symbols drawn. A run that widens a total also compares the old and new maps
-column by column, and stops if anything but a tube's mark or a total differs. That the drawing always
-passes these checks is only tested.
+**Checked on every run,** which stops without saving if a check fails:
+- The new map is read again from scratch. Both views have to show each tube's intended mark, and each
+  total has to equal the marks drawn. It's proved that no map passes otherwise.
+- If a total was widened, the old and new maps are compared column by column. Nothing but tubes' marks
+  and totals may differ.
 
-**Only tested,** since the proofs start or stop there:
-- That the files which are read are the ones that you named.
+**Only tested:**
+- That a good map is accepted, and that what's drawn always passes those checks.
+- That the files which are read and saved are the ones that you named.
 - Dividing the map into lines and columns, and the list into lines.
 - Noticing an empty field in the list, or a character on the map that's struck through.
 - Finding the frames, reading their titles and row numbers, and refusing rows outside them or a title
   between box-drawing characters.
 - Refusing a bundle that's too widely spaced.
-- Finding a total that's blank or mistyped or has lost its colon or `]`, and which bundle or view its
-  label refers to.
-- That just the totals that don't fit are widened, by no more than they need, and that one is only
-  refused if something is in its way.
-- That `check` finds a saved map up to date.
 - Finding the map's numbering for each bundle, and refusing a wrong one.
-- The order and the text of what `list` prints, and so that it plugs the same tubes again when it's
-  marked on the map with its plugs taken out.
-- That a good map is accepted.
+- Telling which row or bundle a total covers, and noticing one that's blank or mistyped or has lost
+  its colon or `]`.
+- That only the totals that don't fit are widened, by no more than they need, and that one is only
+  refused if something is in its way. That refusal holds up even a good list.
+- That `check` finds a saved map up to date.
+- What `list` prints: that it has every bundle, counts from the side that you asked for, works out the
+  tubes to inspect afresh, is in order, and plugs the same tubes again when it's marked.
 - The report, the messages and the exit codes.
 - That a crash, a full disk or a second run never leaves a list half marked or loses another's
   marks.
