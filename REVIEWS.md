@@ -59,3 +59,74 @@ two exit with 0 and give no warning.
    which has no room for 100.
 10. **Some ordinary notes refuse the map:** a legend such as `1 | o | sound`, a table's line such as
     `| 2019 | X | leak |`, and `[Rev: 3]` or `[10:30]`. The message gives the place, and nothing is lost.
+
+## 2027-01-07, a second look (07389a0)
+**One bug, in maps that are saved in an old code page.** I found none in ASCII or UTF-8 maps.
+
+### Bug: some notes in an old code page throw off the columns after them
+NOTES.md allows such maps, and says that columns are counted as an editor shows them. An editor
+shows each of these characters in one column. The bug shows in two ways.
+
+**A good map is refused.** This is the likelier one. Save this as box.txt, in UTF-8:
+```text
+┌──┐   +- Bundle A inlet --+    +- Bundle A outlet -+
+│N2│ 1 | o o o             |  1 |             o o o |
+└──┘   +-------------------+    +-------------------+
+```
+```sh
+iconv -f UTF-8 -t CP437 box.txt > map.txt
+tmp/main check map.txt
+```
+- *Right:* `The map is up to date.`, as it says of box.txt. The frames are straight, and the small box
+  is a note.
+- *Got:* exit 1, and `line 2, column 7: expected the frame's left side, |, or its bottom edge, +---+`.
+  That side is there, in column 8, right under its corner. `mark` and `list` refuse the map too.
+- The same happens in CP850, with a `╔════╗` box in CP437, and with `труба` in CP866 or `»Fuß«` in
+  Windows-1252 to the left of a row.
+
+**Widening shifts a note, with no warning.**
+```sh
+{ cat examples/unit2.txt; printf '┌─┐ [A tubes:]\tchecked\n'; } | iconv -f UTF-8 -t CP437 > map.txt
+tmp/main mark map.txt
+```
+- *Right:* `checked` stays in column 17 (rule 6 in NOTES.md), and the total is reported at column 14.
+  That's what happens in UTF-8.
+- *Got:* exit 0, with `checked` saved in column 25 and the total reported at column 13.
+
+I saw no wrong tube or wrong count from either.
+
+### What I tried
+- 1,500 generated maps, each through five outages in a row, against my own model. I compared every
+  line of the report, the dry run, the saved map, `list`, and `check` when the list was empty. They had
+  a `?` in one view only, views and row numbers out of order, tubes listed twice from different sides,
+  and bundles named `from`, `plug`, `-` or `2`. All agreed.
+- A list that's typed at a terminal, comes through a non-blocking pipe or pauses for 75 s. Ctrl-C, a
+  hangup or SIGTERM partway through a list left the map as it was.
+- About 30 command lines, such as a misspelt `--dry-run`, two lists or an empty path, and 11 odd file
+  names. Saving kept the map's owner, mode and extended attributes. A run that changed nothing kept
+  its date.
+- Maps in seven old encodings, and with a lone CR, CR CR LF, a form feed or Ctrl-Z. Lists with quotes,
+  semicolons, ranges, signs or a byte order mark in the middle are refused.
+- 1,000 bundles, 20,000 rows, rows of 20,000 tubes, 200,000 lines of notes and 200,000 wrong lines in
+  a list each take under a second.
+- Still not tried: a user who isn't allowed to write the map, since I ran as root too.
+
+### For the owner to decide
+These add to the ten above. Each exits with 0 and gives no warning.
+
+11. **With two numbers left of a row, the one nearest the frame is taken for the row's.** Here the
+    margin has a row's number and then its count of tubes. `plug A 3 1` plugs the first tube of row 1,
+    and the report calls it `A 3 1`. README.md doesn't say which number counts. Should it, or should
+    such a margin be refused? I'd rank this with the first three gaps above.
+    ```text
+    1   3 |   o o o   |
+    2   4 |  o o o o  |
+    3   5 | o o o o o |
+    ```
+12. **Two units in one file are one condenser.** With unit 2's bundle A above unit 3's bundle B, a
+    `[numbering: outlet-left]` under unit 3 also turns unit 2's positions around. Plugging a tube in A
+    then changed unit 3's `[plugged: 0]` to 1. Should README.md say to keep one condenser to a file?
+13. **A list that's piped in without the `-` is ignored.** `cat outage.txt | tubemap mark MAP` plugs
+    nothing, and ends with `The map is up to date.` Should a run with no list say that it had none?
+14. **More counts that go stale, as in 7:** `[9 plugged]`, `[A: 9 plugged]`, `[A: plugged 9]` and
+    `[total plugged 7]`.
