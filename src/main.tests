@@ -623,3 +623,24 @@ test "a dry run reports a total that a restored tube would widen" with scenarios
     expect read_file("map") == map
   })
 }
+
+const ten_tubes = """
+    +- Bundle A inlet --+   +- Bundle A outlet -+
+  1 | o o o o o         | 1 |         o o o o o |
+  2 |  o o o o o        | 2 |        o o o o o  |
+    +-------------------+   +-------------------+
+
+  """
+
+test "a misworded numbering is refused" with scenarios {
+  (heading, column) = each(
+    ("UNIT 2  [Bundle A numbering: outlet-left]", 30),
+    ("UNIT 2  [numbring: outlet-left]", 20),
+    ("UNIT 2 (north)  Numbered from OUTLET-LEFT  (drawing 4)", 31),
+  )
+  expect_refusal(
+    "{heading}\n{ten_tubes}",
+    "line 1, column {column}: a side in a note sets no numbering: write [numbering: outlet-left], "
+      + "or for one bundle [A numbering: outlet-left], or put the side in ( )",
+  )
+}
