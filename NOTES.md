@@ -39,6 +39,8 @@ The map:
 - In the search for `numbering` after a `[`, words are parted by spaces, tabs and colons, and end at
   the next bracket. Punctuation that can't be in a name doesn't hide the word, so
   `[numbering=inlet-left]` and `[Note: numbering, 2019]` are refused. `[re-numbering]` is a note.
+- A side is found in a note even as part of a longer word, such as `inlet-leftmost`. A bundle can be
+  named after a side, since its titles, totals and setting aren't notes.
 - A second setting is refused even if it gives the same side.
 - Row numbers needn't be in order. If two rows of a bundle share one, addresses in them are refused,
   and the rest of the map can still be marked.

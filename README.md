@@ -112,6 +112,11 @@ repeated.
   sets one bundle's, and wins. Otherwise it's `inlet-left`. An unknown side or bundle is refused, and
   so is a second setting, or any other `[` whose first or second word is `numbering`. A bundle's
   summary in the report ends with the side that the map sets, as in `, numbered from outlet-left`.
+- **Sides in notes.** A note that has one of the four sides in it, in any case, is refused unless the
+  side is in ( ). That means between a `(` and its matching `)` on one line. So
+  `[Bundle A numbering: outlet-left]` and `Numbered from outlet-left` are refused, and
+  `(erosion at the inlet-left corner)` is a note. Only those four spellings are noticed, so
+  `Numbered from the outlet's left` and `[numbring: outlet left]` are notes, and set nothing.
 - **Totals** are in square brackets, and count `tubes`, `plugged`, `sound` or `inspect`.
   `[plugged:   0]` is for the whole condenser, `[A plugged:  0]` for one bundle, and
   `[row plugged: 0]` for the row beside it.
@@ -178,7 +183,7 @@ has examples. Nor do they say that a run never crashes. Most of the claims are i
 - Finding the frames, reading their titles and row numbers, and refusing rows outside them or a title
   between box-drawing characters.
 - Refusing a bundle that's too widely spaced.
-- Finding the map's numbering for each bundle, and refusing a wrong one.
+- Finding the map's numbering for each bundle, and refusing a wrong one or a side in a note.
 - Telling which row or bundle a total covers, and noticing one that's blank or mistyped or has lost
   its colon or `]`.
 - That only the totals that don't fit are widened, by no more than they need, and that one is only

@@ -1,7 +1,6 @@
 import ./marking { mark }
 import ./page { Flaw }
 import ./samples { map_of }
-import ./sides { Side }
 
 // Plugs A 1 1 on a map that has this as its first line. Returns the new map, or else the flaw.
 fn plugged_under(heading: Str) -> Text {
@@ -60,4 +59,29 @@ test "a side in any note is refused, just when it isn't in ( )" (
   } else {
     expect outcome == "{heading}\n{map_of(["X o o o"])}"
   }
+}
+
+test "a side is found in a note wherever that is, and beside whatever isn't one" {
+  (old_text, new_text, place) = each(
+    ("|\n", "| inlet-right\n", "line 2, column 37"),
+    ("+\n01", "+inlet-right\n01", "line 1, column 36"),
+    ("+\n   +", "+\n+- inlet-right -+\n   +", "line 4, column 4"),
+    ("+\n   +", "+\n(see\ninlet-right)\n   +", "line 5, column 1"),
+    ("+\n   +", "+\n[numbering: inlet-right]inlet-\u{200b}right\n   +", "line 4, column 25"),
+    ("+\n   +", "+\n[tubes:]inlet-right[tubes: 4]\n   +", "line 4, column 9"),
+  )
+  map = map_of(["o o o o"]).bytes.replace_first(old_text, new_text)
+  expect mark(map, "") fails Flaw {
+    message: "{place}: a side in a note sets no numbering: write [numbering: inlet-right], "
+      + "or for one bundle [A numbering: inlet-right], or put the side in ( )",
+  }
+}
+
+test "a bundle can be named after a side" {
+  map = "[Inlet-left plugged: 0] [inlet-left numbering: outlet-left]\n"
+    + map_of(["o o o o"])
+      .replace("A inlet ---------", "inlet-left inlet ")
+      .replace("A outlet ---------", "inlet-left outlet ")
+  expect mark(map, "plug inlet-left 1 1").map.utf8_lossy()
+    == map.replace(": 0]", ": 1]").replace("|o o o o", "|o o o X").replace("o o o o|", "X o o o|")
 }

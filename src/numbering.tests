@@ -60,7 +60,7 @@ test "a setting that has lost its colon or its closing bracket never passes for 
   expect flaw_in(setting.replace(each(":", "]"), "")).contains("numbering")
 }
 
-test "other mentions of numbering are notes" {
+test "other mentions of numbering are no settings" {
   note = each(
     "numbering: outlet-left",
     "(numbering: outlet-left)",

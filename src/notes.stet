@@ -1,0 +1,52 @@
+// Refuses a note that may be meant as the numbering. If it were ignored, a list would plug tubes
+// from the wrong end.
+import ./bundles { Bundle }
+import ./numbering { find_settings }
+import ./page { Page, Place }
+import ./parentheses { in_parentheses }
+import ./sides { Side }
+import ./totals { Total }
+
+// Blanks out the [ ] that `column` is in.
+fn erase_brackets(edit columns: [u8], column: Size) {
+  open = columns[..=column].find_last('[') else panic("a setting or a total has its [")
+  close = open + (columns[open..].find(']') else panic("a setting or a total has its ]"))
+  columns[open..=close].fill(' ')
+}
+
+// The page's lines without their settings, totals and titles. A bundle can be named after a side,
+// so any of those can hold one.
+fn notes_on(page: Page, bundles: [Bundle], totals: [Total]) -> List<List<u8>> {
+  var lines = copy page.lines
+  for setting in find_settings(page, bundles.map(bundle => bundle.name)) {
+    erase_brackets(edit lines[setting.place.line], setting.place.column)
+  }
+
+  for total in totals {
+    erase_brackets(edit lines[total.start.line], total.start.column)
+  }
+
+  for bundle in bundles {
+    for frame in [bundle.inlet, bundle.outlet] {
+      lines[frame.corner().line][frame.left..frame.left + frame.width].fill(' ')
+    }
+  }
+
+  lines
+}
+
+// `bundles` and `totals` are those that were read from the page.
+pub fn refuse_sides_in_notes(page: Page, bundles: [Bundle], totals: [Total]) {
+  for line, columns in notes_on(page, bundles, totals) {
+    is_in_parentheses = in_parentheses(columns)
+    for column in 0..columns.size {
+      if is_in_parentheses[column] { continue }
+      side = Side.all.first_where(side => columns[column..].starts_with_no_case_ascii(side.label))
+        else continue
+      fail Place { line, column }.flaw(
+        "a side in a note sets no numbering: write [numbering: {side}], "
+          + "or for one bundle [{bundles[0].name} numbering: {side}], or put the side in ( )"
+      )
+    }
+  }
+}
