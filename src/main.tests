@@ -644,3 +644,43 @@ test "a misworded numbering is refused" with scenarios {
       + "or for one bundle [A numbering: outlet-left], or put the side in ( )",
   )
 }
+
+test "two numbers beside a row in both views are refused" with scenarios {
+  map = """
+          +- Bundle A inlet --+       +- Bundle A outlet -+
+    1   3 |   o o o           | 1   3 |           o o o   |
+    2   4 |  o o o o          | 2   4 |          o o o o  |
+    3   5 | o o o o o         | 3   5 |         o o o o o |
+          +-------------------+       +-------------------+
+
+    """
+  expect_refusal(
+    map,
+    "line 2, column 1: this row has two numbers beside it in both views: "
+      + "keep the row's own, and put the other in ( )",
+  )
+}
+
+test "a second number is fine beside one view, in a note or if it's the row's own" with scenarios {
+  map = """
+          +- Bundle A inlet --+       +- Bundle A outlet -+
+    (3) 1 |   o o o           | (3) 1 |           o o o   |
+        2 |  o o o o          | 4   2 |          o o o o  |
+    3   3 | o o o o o         | 3   3 |         o o o o o |
+    N2  4 |  o o o o          | N2  4 |          o o o o  |
+          +-------------------+       +-------------------+
+
+    """
+  with_tool(() => {
+    write_file("map", map)
+    expect run_command("mark map -", input: "plug A 3 1\nplug A 1 2\n") == CommandResult {
+      stdout: """
+        plugged  A 3 1  line 4, column 9
+        plugged  A 1 2  line 2, column 13
+        Bundle A: 16 tubes, 2 plugged, 0 to inspect
+        The map is saved.
+
+        """,
+    }
+  })
+}
