@@ -89,3 +89,54 @@ test "a hole is a gap in a bundle's spacing" {
   expect flaw_in(map_of(["o", ".", "o", ".", "o"])).contains("spacing is too wide")
   expect flaw_in(map_of(["o   .   o", "", ".", "", "o"])) == "no flaw"
 }
+
+// What can be written left of a row's number, which @ stands for.
+table Margin   | text: Str              | offers_another_number: Bool {
+  nothing      | ""                     | false
+  count        | "7"                    | true
+  zero         | "0"                    | true
+  huge         | "99999999999999999999" | true
+  after_a_bar  | "x|8"                  | true
+  after_own    | "@ 7"                  | true
+  own          | "@"                    | false
+  own_padded   | "00@"                  | false
+  before_own   | "7 @"                  | false
+  before_a_bar | "7 |"                  | false
+  before_word  | "7 tubes"              | false
+  name         | "N7"                   | false
+  bracketed    | "(7)"                  | false
+  date         | "2019-07"              | false
+}
+
+table Gap | text: Str {
+  space   | " "
+  spaces  | "   "
+  tab     | "\t"
+}
+
+// The view has a row of tubes, a row of holes and a baffle, each with its line's number.
+fn view_with_margins(end: Str, margins: [Margin; 3], gap: Gap) -> Text {
+  indent = " ".repeat(32)
+  var view = "{indent}+{"- Bundle A {end} ".pad_end(19, '-')}+\n"
+  for y, drawing in ["o o", ". .", "==="] {
+    margin = "{margins[y].text}{gap.text}@".replace("@", "{y + 1}")
+    view.add("{margin}{"\t".repeat(4 - Page.new(margin).lines[0].size / 8)}")
+    view.add("|        {drawing}        |\n")
+  }
+
+  view + "{indent}+{"-".repeat(19)}+\n"
+}
+
+test "a map is refused just when both views leave a row's number in doubt" (
+  inlet: [Margin; 3],
+  outlet: [Margin; 3],
+  gaps: [Gap; 2],
+) {
+  map = view_with_margins("inlet", inlet, gaps[0]) + view_with_margins("outlet", outlet, gaps[1])
+  if [0, 1].first_where(y => inlet[y].offers_another_number and outlet[y].offers_another_number)
+      is some(y) {
+    expect flaw_in(map).starts_with("line {y + 2}, ") and flaw_in(map).contains("two numbers")
+  } else {
+    expect read_bundles(Page.new(map))[0].sheet.lines.map(line => line.row) == [1, 2, none]
+  }
+}
