@@ -44,6 +44,8 @@ The map:
 - A second setting is refused even if it gives the same side.
 - Row numbers needn't be in order. If two rows of a bundle share one, addresses in them are refused,
   and the rest of the map can still be marked.
+- A second number beside a row is a word of digits alone, which begins after a blank or a `|`. So `7.`
+  and `2019-07` aren't numbers. `01` repeats row 1's own, and a baffle can have any numbers beside it.
 - An unknown character inside a frame, or two tubes side by side with no column between, is refused.
 - A character with an accent or a stroke on it is an unknown one, so a struck-out `X` is no plug.
   Invisible characters, such as a zero-width space, are ignored and kept.

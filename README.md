@@ -105,7 +105,10 @@ repeated.
 - **Spacing.** A bundle is refused if one of its rows has three or more tubes, yet no row has two
   that are two columns apart. So is one that has three or more rows of tubes, yet no two on adjoining
   lines. Each bundle is judged alone, and in any other, wide spaces and blank lines are gaps.
-- **Rows** have their number to the left of the frame, in both views.
+- **Rows** have their number to the left of the frame, in both views. It's the last word before the
+  frame. A map is refused if, in both views, a row's number has a different number just left of it,
+  with only blanks between, as in `1   3 |`. `N2` and `(3)` aren't numbers, so `(3) 1 |` is row 1, and
+  so is `3 tubes 1 |`. A second number beside one view alone, or the row's own repeated, is a note.
 - **Numbering.** A *side* is `inlet-left`, `inlet-right`, `outlet-left` or `outlet-right`: where a
   row's position 1 is drawn in that view. So `outlet-left` counts as `inlet-right` does.
   `[numbering: SIDE]`, anywhere outside the frames, sets the whole condenser's. `[B numbering: SIDE]`
@@ -180,8 +183,8 @@ has examples. Nor do they say that a run never crashes. Most of the claims are i
 - That the files which are read and saved are the ones that you named.
 - Dividing the map into lines and columns, and the list into lines.
 - Noticing an empty field in the list, or a character on the map that's struck through.
-- Finding the frames, reading their titles and row numbers, and refusing rows outside them or a title
-  between box-drawing characters.
+- Finding the frames, reading their titles and row numbers, and refusing rows outside them, two
+  numbers beside a row or a title between box-drawing characters.
 - Refusing a bundle that's too widely spaced.
 - Finding the map's numbering for each bundle, and refusing a wrong one or a side in a note.
 - Telling which row or bundle a total covers, and noticing one that's blank or mistyped or has lost

@@ -113,6 +113,20 @@ fn join(inlet: View, outlet: View, numbering: Side?) -> Bundle {
   bundle
 }
 
+// Either number could be the row's, so a list might plug the wrong row.
+fn refuse_two_numbers(page: Page, bundle: Bundle) {
+  for y, line in bundle.sheet.lines {
+    if line.row is not none
+        and bundle.inlet.second_number(page, y) is some(place)
+        and bundle.outlet.second_number(page, y) is not none {
+      fail place.flaw(
+        "this row has two numbers beside it in both views: "
+          + "write its own next to the frame, and take the other out or put it in ( )"
+      )
+    }
+  }
+}
+
 // A wider spacing reads as gaps between the tubes, so one that's ringed by plugs would get no `?`.
 fn refuse_wide_spacing(bundle: Bundle) {
   advice = if bundle.sheet.has_widely_spaced_tubes() {
@@ -190,7 +204,11 @@ pub fn read_bundles(page: Page) -> List<Bundle> {
     if end == :inlet { bundles.push(join(view, twin, numbering_of(name, settings))) }
   }
 
-  for bundle in bundles { refuse_wide_spacing(bundle) }
+  for bundle in bundles {
+    refuse_two_numbers(page, bundle)
+    refuse_wide_spacing(bundle)
+  }
+
   bundles
 }
 

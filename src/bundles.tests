@@ -140,3 +140,9 @@ test "a map is refused just when both views leave a row's number in doubt" (
     expect read_bundles(Page.new(map))[0].sheet.lines.map(line => line.row) == [1, 2, none]
   }
 }
+
+test "a line of holes that has no number in one view has no second number there" {
+  inlet = view_with_margins("inlet", [:nothing, :count, :nothing], :space)
+  outlet = view_with_margins("outlet", [:nothing, :count, :nothing], :space).replace("7 2", "7 x")
+  expect flaw_in(inlet + outlet) == "no flaw"
+}

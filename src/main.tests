@@ -657,7 +657,7 @@ test "two numbers beside a row in both views are refused" with scenarios {
   expect_refusal(
     map,
     "line 2, column 1: this row has two numbers beside it in both views: "
-      + "keep the row's own, and put the other in ( )",
+      + "write its own next to the frame, and take the other out or put it in ( )",
   )
 }
 

@@ -158,11 +158,23 @@ fn read_cell(page: Page, place: Place) -> Cell {
   fail place.flaw(`expected a tube (o X ?), a hole (.), a support (# = | - + / \) or a space`)
 }
 
-// The row number is the last word before the frame's left side.
-fn row_number(page: Page, side: Place) -> Int? {
-  margin = page.lines[side.line][..side.column].trim_end()
+// Returns the last word before `end` and where it starts. It's empty if a | comes first.
+fn word_before(page: Page, end: Place) -> ([u8], Place) {
+  margin = page.lines[end.line][..end.column].trim_end()
   start = (margin.find_last_where(byte => is_blank(byte) or byte == '|') else -1) + 1
-  margin[start..].parse_digits(10)
+  (margin[start..], Place { line: end.line, column: start })
+}
+
+// The row number is the last word before the frame's left side.
+fn row_number(page: Page, side: Place) -> Int? { word_before(page, side).0.parse_digits(10) }
+
+// If the frame's line `y` has a number, finds a different one just left of it.
+pub fn Frame.second_number(self, page: Page, y: Size) -> Place? {
+  (row_word, row_start) = word_before(page, Place { line: @top + y, column: @left - 1 })
+  row = try row_word.parse_digits(10)
+  (word, start) = word_before(page, row_start)
+  is_number = not word.is_empty() and word.all(byte => byte.is_digit())
+  if is_number and word.parse_digits(10) != row { start } else { none }
 }
 
 fn read_line(page: Page, frame: Frame, line: Size) -> Line {
