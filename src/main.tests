@@ -684,3 +684,33 @@ test "a second number is fine beside one view, in a note or if it's the row's ow
     }
   })
 }
+
+test "a total or a setting in ( ) is refused" with scenarios {
+  (record, start) = each(
+    ("(2019: [plugged: 3])", "column 8: this total"),
+    ("(2019 (spring): [plugged: 3])", "column 17: this total"),
+    ("(before 2019: [numbering: outlet-left])", "column 15: this numbering"),
+  )
+  expect_refusal(
+    "{ten_tubes}{record}\n",
+    "line 5, {start} is in ( ), so it may be a note: take out either the ( ) or the [ ]",
+  )
+}
+
+test "a total between two notes is refreshed, and a side or a [ ] can be in ( )" with scenarios {
+  heading = "[numbering: outlet-left]  (erosion (2019) at the inlet-left corner)\n"
+  with_tool(() => {
+    write_file("map", "{heading}{ten_tubes}(2019) [plugged: 3] (spring)  (see [drawing 4])\n")
+    expect run_command("mark map -", input: "plug A 1 1\n") == CommandResult {
+      stdout: """
+        plugged  A 1 1   line 3, column 13
+        total    3 -> 1  line 6, column 17
+        Bundle A: 10 tubes, 1 plugged, 0 to inspect, numbered from outlet-left
+        The map is saved.
+
+        """,
+    }
+
+    expect read_file("map")?.ends_with("(2019) [plugged: 1] (spring)  (see [drawing 4])\n") == true
+  })
+}
