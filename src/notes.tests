@@ -85,3 +85,27 @@ test "a bundle can be named after a side" {
   expect mark(map, "plug inlet-left 1 1").map.utf8_lossy()
     == map.replace(": 0]", ": 1]").replace("|o o o o", "|o o o X").replace("o o o o|", "X o o o|")
 }
+
+// `refreshed` and `row` are what the map has once A 1 1 is plugged.
+table Record     | text: Str                    | refreshed: Str               | row: Str {
+  total          | "[plugged: 3]"               | "[plugged: 1]"               | "X o o o"
+  blank_total    | "[A tubes: ]"                | "[A tubes:4]"                | "X o o o"
+  right_total    | "[tubes: 4]"                 | "[tubes: 4]"                 | "X o o o"
+  setting        | "[numbering: outlet-left]"   | "[numbering: outlet-left]"   | "o o o X"
+  bundle_setting | "[a numbering: inlet-right]" | "[a numbering: inlet-right]" | "o o o X"
+}
+
+test "any total or setting is refused in ( ), and takes effect anywhere else" (
+  before: List<Piece>,
+  record: Record,
+  after: List<Piece>,
+) {
+  (left, right) = (text_of(before), text_of(after))
+  outcome = plugged_under(left + record.text + right)
+  if outside_parentheses("{left}@{right}").has('@') {
+    expect outcome == "{left}{record.refreshed}{right}\n{map_of([record.row])}"
+  } else {
+    expect outcome.starts_with("line 1, column {left.size + 1}: ")
+    expect outcome.ends_with("note: take out either the ( ) or the [ ]")
+  }
+}
