@@ -87,6 +87,7 @@ Totals:
 - A total that has lost its colon can have spaces anywhere among its digits, so `[plugged 1 200]` and
   `[tubes 3 5]` are refused.
 - `[A plugged 9`, which has lost both its colon and its `]`, is a note. So is `A plugged: 9]`.
+- A broken total or setting is refused in ( ) as it is elsewhere, as in `(2019: [plugged 3])`.
 - Text in brackets that's neither a total nor refused is a note, and is never refreshed.
 
 The report:

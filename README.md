@@ -132,6 +132,10 @@ repeated.
   spaces, even `[plugged 2019]`. So is a `[`, a good label and a colon, with no `]` before the next
   `[` or the end of the line. Such a note can go in `( )`. `[tubes 3-5 leak]`, `[plugged in 2019]`
   and `[Note: A plugged: 9]` are notes.
+- **Old records.** A total or a setting that's in ( ) is refused, since `(2019: [plugged: 3])` could be
+  today's or an old one. Take out the ( ) to make it today's, or the [ ] to keep it as a note.
+  `(2019) [plugged: 3] (spring)` is a total, and `(see [drawing 4])` is a note. A `(` that has no
+  matching `)` on its line counts for nothing, so an old record has to be in ( ) on each of its lines.
 - **Inspection.** A sound tube gets a `?` when more than half of its neighbors are plugged, and loses
   it when they no longer are. Its neighbors are the tubes next to it in its row, and those in the
   lines above and below that are at most one column away, unless a support is between them.
@@ -189,6 +193,7 @@ has examples. Nor do they say that a run never crashes. Most of the claims are i
 - Finding the map's numbering for each bundle, and refusing a wrong one or a side in a note.
 - Telling which row or bundle a total covers, and noticing one that's blank or mistyped or has lost
   its colon or `]`.
+- Telling what's in ( ), and refusing a total or a setting there.
 - That only the totals that don't fit are widened, by no more than they need, and that one is only
   refused if something is in its way. That refusal holds up even a good list.
 - That `check` finds a saved map up to date.

@@ -109,3 +109,13 @@ test "any total or setting is refused in ( ), and takes effect anywhere else" (
     expect outcome.ends_with("note: take out either the ( ) or the [ ]")
   }
 }
+
+test "an old record is refused as one, though it no longer fits the map" {
+  record = each("numbering: inlet-left", "B numbering: inlet-left", "B plugged: 3", "row tubes: 3")
+  outcome = plugged_under("[numbering: outlet-left] (2019: [{record}])")
+  expect outcome.starts_with("line 1, column 33: ") and outcome.contains("is in ( )")
+}
+
+test "( ) end with their line" {
+  expect plugged_under("(2019:\n[plugged: 3])") == "(2019:\n[plugged: 1])\n{map_of(["X o o o"])}"
+}

@@ -1,6 +1,7 @@
 // Reads which side a map counts its positions from. [numbering: outlet-left] is for the whole
 // condenser, and [B numbering: inlet-right] for one bundle.
 import ./page { Page, Place }
+import ./parentheses { in_parentheses, may_be_a_note }
 import ./sides { Side, find_side, side_choices }
 import ./views { bundle_name, is_name_character }
 
@@ -26,7 +27,7 @@ fn is_meant_as_setting(inside: [u8]) -> Bool {
 
 // `rest` follows the bracket at `place`, up to the next [ or the line's end. Returns none unless
 // it's about the numbering.
-fn read_setting(rest: [u8], place: Place, names: [Text]) -> Setting? {
+fn read_setting(rest: [u8], place: Place, is_in_parentheses: Bool, names: [Text]) -> Setting? {
   (inside, after) = rest.cut(']')
   if not is_meant_as_setting(inside) { return none }
 
@@ -35,6 +36,8 @@ fn read_setting(rest: [u8], place: Place, names: [Text]) -> Setting? {
   if after is none or field is none or words.size > 2 or not words.last_items(1).any(is_keyword) {
     fail place.flaw("expected [numbering: SIDE] or [BUNDLE numbering: SIDE]: put a note in ( )")
   }
+
+  if is_in_parentheses { fail place.flaw("this numbering {may_be_a_note}") }
 
   side = find_side(inside[label.size + 1..].trim())
     else fail place.flaw("a numbering's side is {side_choices}")
@@ -50,10 +53,12 @@ fn read_setting(rest: [u8], place: Place, names: [Text]) -> Setting? {
 pub fn find_settings(page: Page, names: [Text]) -> List<Setting> {
   var settings = List<Setting>()
   for line, columns in page.lines {
+    is_in_parentheses = in_parentheses(columns)
     for column, byte in columns {
       if byte != '[' { continue }
       place = Place { line, column }
-      setting = read_setting(columns[column + 1..].cut('[').0, place, names) else continue
+      rest = columns[column + 1..].cut('[').0
+      setting = read_setting(rest, place, is_in_parentheses[column], names) else continue
       if settings.first_where(other => other.bundle == setting.bundle) is some(first) {
         fail place.flaw("this numbering is already set, at {first.place}")
       }

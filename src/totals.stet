@@ -2,6 +2,7 @@
 // label says what it counts: [plugged:  12], [A tubes: 480] or [row inspect: 1].
 import ./bundles { Bundle }
 import ./page { Page, Place, is_plain }
+import ./parentheses { in_parentheses, may_be_a_note }
 import ./tubesheet { Measure }
 import ./views { bundle_name }
 
@@ -110,7 +111,7 @@ spec fn looks_like_a_total(inside: [u8]) -> Bool {
 
 // `inside` is the text between the bracket at `place` and the one that closes it. Returns none if
 // that's a note. What looks like half a total is refused, or a typo would leave it stale for ever.
-fn read_total(inside: [u8], place: Place, bundles: [Bundle]) -> Total? {
+fn read_total(inside: [u8], place: Place, is_in_parentheses: Bool, bundles: [Bundle]) -> Total? {
   claim if succeeds and looks_like_a_total(inside) { result is not none }
   claim if succeeds and result is some(total) {
     inside.cut(':').0.word_list().last() is some(word)
@@ -144,6 +145,8 @@ fn read_total(inside: [u8], place: Place, bundles: [Bundle]) -> Total? {
   if not field.all(byte => is_plain(byte)) or (printed is none and not number.is_empty()) {
     fail place.flaw("expected only digits and spaces after this total's colon")
   }
+
+  if is_in_parentheses { fail place.flaw("this total {may_be_a_note}") }
 
   Total {
     scope: read_scope(words[..words.size - 1], bundles, place),
@@ -196,6 +199,7 @@ pub fn find_totals(page: Page, bundles: [Bundle]) -> List<Total> {
 
   var totals = List<Total>()
   for line, columns in page.lines {
+    is_in_parentheses = in_parentheses(columns)
     var opening: Size? = none
     for column, byte in columns {
       invariant every open in 0..column {
@@ -212,11 +216,11 @@ pub fn find_totals(page: Page, bundles: [Bundle]) -> List<Total> {
         refuse_lost_bracket(columns[start + 1..column], Place { line, column: start }, bundles)
       }
 
-      if byte == ']'
-          and opening.take() is some(start)
-          and read_total(columns[start + 1..column], Place { line, column: start }, bundles)
-            is some(total) {
-        totals.push(total)
+      if byte == ']' and opening.take() is some(start) {
+        (inside, place) = (columns[start + 1..column], Place { line, column: start })
+        if read_total(inside, place, is_in_parentheses[start], bundles) is some(total) {
+          totals.push(total)
+        }
       }
     }
 
