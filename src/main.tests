@@ -714,3 +714,14 @@ test "a total between two notes is refreshed, and a side or a [ ] can be in ( )"
     expect read_file("map")?.ends_with("(2019) [plugged: 1] (spring)  (see [drawing 4])\n") == true
   })
 }
+
+const no_list = "No list was given, so no tube was plugged or restored.\n"
+
+test "mark says that it had no list when one is piped in without the -" with scenarios {
+  with_tool(() => {
+    write_file("map", ten_tubes + "[plugged: 0]\n")
+    expect run_command("mark map", input: "plug A 1 1\n") == CommandResult {
+      stdout: "Bundle A: 10 tubes, 0 plugged, 0 to inspect\n{no_list}The map is up to date.\n",
+    }
+  })
+}
