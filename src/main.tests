@@ -725,3 +725,30 @@ test "mark says that it had no list when one is piped in without the -" with sce
     }
   })
 }
+
+test "a run says that it had no list just when mark is given none" with scenarios {
+  stale = small_map.replace("[plugged: 1]", "[plugged: 7]")
+  (map, flag) = (each(small_map, stale), each("", " --dry-run"))
+  with_tool(() => {
+    write_file("map", map)
+    write_file("empty", "")
+    with_empty_list = run_command("mark map {each("empty", "-")}{flag}")
+    new_map = read_file("map")
+    expect not with_empty_list.stdout.contains(no_list)
+
+    write_file("map", map)
+    expect not run_command("check map", input: small_list).stdout.contains(no_list)
+
+    var lines = with_empty_list.stdout.lines().map(line => "{line}\n")
+    lines.insert(lines.size - 1, no_list)
+    expect run_command("mark map{flag}", input: small_list)
+      == CommandResult { stdout: lines.join("") }
+    expect read_file("map") == new_map
+
+    expect run_command("mark map -{flag}", input: small_list).stdout.starts_with("plugged ")
+  })
+}
+
+test "mark with no list doesn't wait for standard input" with scenarios {
+  with_tool(() => { expect start_command("mark map").wait_for_exit(1m) == 0 })
+}
