@@ -31,7 +31,11 @@ UNIT 2 MAIN CONDENSER        o sound   X plugged   ? inspect   # = | support
 ```
 
 A list of `-` is read from standard input. With no list, `mark` only refreshes the inspection marks
-and totals. The exit code is 0 for success, 1 if the map or the list is refused or `check` finds the
+and totals. It doesn't read standard input then, so a list that's piped in needs the `-`. Just before
+the report's last line, it says `No list was given, so no tube was plugged or restored.`, in a dry run
+too. An empty list gets no such line.
+
+The exit code is 0 for success, 1 if the map or the list is refused or `check` finds the
 map out of date, 2 for a wrong command line or a file that can't be read or saved, and 3 if the work
 was done but its report or list couldn't be printed.
 

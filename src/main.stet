@@ -76,13 +76,18 @@ fn finish(outcome: Outcome, verdict: Str, exit_code: u8) -> u8 {
   exit_code
 }
 
-fn run_mark(map: Path, list: [u8], is_dry_run: Bool) -> u8 {
+fn run_mark(map: Path, list: [u8]?, is_dry_run: Bool) -> u8 {
   claim if is_dry_run { io.update never called }
   claim if succeeds and not is_dry_run {
-    any update_map(path, entries) returned _ { path == map and entries == list }
+    any update_map(path, entries) returned _ { path == map and entries == (list else []) }
   }
 
-  outcome = if is_dry_run { work_out(io.read(map), list).1 } else { update_map(map, list) }
+  text = list else []
+  var outcome = if is_dry_run { work_out(io.read(map), text).1 } else { update_map(map, text) }
+  if list is none {
+    outcome.report.add("No list was given, so no tube was plugged or restored.\n")
+  }
+
   if not outcome.is_changed { return finish(outcome, "The map is up to date.", 0) }
   finish(
     outcome,
@@ -131,7 +136,7 @@ fn run(command: Command) -> u8 {
 
   match command {
     :mark(map, list, options) => {
-      entries = if list is some(file) { io.reader_or_stdin(file.path()).read_all() } else { [] }
+      entries = list.map(file => io.reader_or_stdin(file.path()).read_all())
       run_mark(map.path(), entries, options.dry_run)
     }
     :check(map) => run_check(map.path())
