@@ -1,7 +1,7 @@
 // These tests run the real main on a simulated machine.
 import server/scenarios {
-  CommandResult, check_all_or_nothing, check_concurrent, read_file, run_command, start_command,
-  write_file,
+  CommandResult, check_all_or_nothing, check_concurrent, read_file, read_file_bytes, run_command,
+  start_command, write_file,
 }
 import ./samples { small_list, small_map, small_map_marked }
 
@@ -751,4 +751,49 @@ test "a run says that it had no list just when mark is given none" with scenario
 
 test "mark with no list doesn't wait for standard input" with scenarios {
   with_tool(() => { expect start_command("mark map").wait_for_exit(1m) == 0 })
+}
+
+fn in_cp437(text: Str) -> List<u8> {
+  codes: [(Str, u8); 6] = [
+    ("┌", 0xda),
+    ("─", 0xc4),
+    ("┐", 0xbf),
+    ("│", 0xb3),
+    ("└", 0xc0),
+    ("┘", 0xd9),
+  ]
+  var bytes = copy text.bytes
+  for (character, code) in codes { bytes = bytes.replace(character, [code]) }
+  bytes
+}
+
+test "a box left of a frame is a note, in UTF-8 or in an old code page" with scenarios {
+  map = """
+    ┌──┐   +- Bundle A inlet --+    +- Bundle A outlet -+
+    │N2│ 1 | o o o             |  1 |             o o o |
+    └──┘   +-------------------+    +-------------------+
+
+    """
+  with_tool(() => {
+    write_file("map", each(copy map.bytes, in_cp437(map)))
+    expect run_command("check map") == CommandResult {
+      stdout: "Bundle A: 3 tubes, 0 plugged, 0 to inspect\nThe map is up to date.\n",
+    }
+  })
+}
+
+test "widening keeps a note in its column in an old code page" with scenarios {
+  with_tool(() => {
+    write_file("map", in_cp437(ten_tubes + "┌─┐ [A tubes:]\tchecked\n"))
+    expect run_command("mark map -") == CommandResult {
+      stdout: """
+        total  blank -> 10  line 5, column 14 (widened)
+        Bundle A: 10 tubes, 0 plugged, 0 to inspect
+        The map is saved.
+
+        """,
+    }
+
+    expect read_file_bytes("map") == in_cp437(ten_tubes + "┌─┐ [A tubes:10]checked\n")
+  })
 }
