@@ -66,8 +66,11 @@ The map:
 - A line that has only supports is no row, so a bundle of three or more rows with a baffle between
   every two is refused for its spacing. Two tubes with a support between are still two columns apart.
 - A support parts two tubes on a diagonal only if it's drawn on both sides of that diagonal.
-- Columns are counted as an editor shows them: tab stops are 8 apart, a wide character takes two,
-  and a byte that isn't UTF-8 takes one. So does a symbol that U+FE0F turns into an emoji.
+- Columns are counted as an editor shows them: tab stops are 8 apart, and a wide character takes two.
+  A symbol that U+FE0F turns into an emoji takes one.
+- In a map that isn't UTF-8 throughout, only a line's end takes no column. A form feed, a lone CR and
+  each byte of a byte order mark take one, and nothing is an accent, a stroke or invisible. A title
+  between box-drawing characters that are in UTF-8 is still refused.
 - The map's lines end at LF or CR LF. The encoding and the line ends are kept.
 - Saving puts a new file in the map's place, with the same permissions. A symbolic link is followed,
   but another hard link keeps the old map.

@@ -143,6 +143,9 @@ repeated.
 - **Inspection.** A sound tube gets a `?` when more than half of its neighbors are plugged, and loses
   it when they no longer are. Its neighbors are the tubes next to it in its row, and those in the
   lines above and below that are at most one column away, unless a support is between them.
+- **Columns** are counted as an editor shows them. In a map that isn't valid UTF-8 throughout, such as
+  one in CP437, every byte but a tab takes one column. The code page isn't guessed, so one stray byte
+  makes that so for a whole UTF-8 map, and an old map that happens to be valid UTF-8 is read as that.
 
 Anything else outside the frames is a note. NOTES.md has the finer rules and the open questions.
 

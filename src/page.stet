@@ -38,11 +38,16 @@ pub fn is_plain(byte: u8) -> Bool { byte is ' '..='~' }
 pub fn is_blank(byte: u8) -> Bool { byte is ' ' | '\t' }
 
 // Returns the size in bytes and the width in columns of the character at `offset`.
-fn measure(bytes: [u8], offset: Size, column: Size) -> (Size, Size) {
+fn measure(bytes: [u8], is_utf8: Bool, offset: Size, column: Size) -> (Size, Size) {
   if bytes[offset] == '\t' { return (1, tab_width - column % tab_width) }
+  if bytes[offset] == '\n' or (bytes[offset] == '\r' and bytes.get(offset + 1) == '\n') {
+    return (1, 0)
+  }
 
-  // Older drawings are in a code page such as Latin-1, where each byte fills one column.
-  (character, size) = bytes.decode_char(offset) else return (1, 1)
+  // Older drawings are in a code page such as CP437, where each byte fills one column, even if it
+  // and the next happen to spell a character in UTF-8.
+  if not is_utf8 { return (1, 1) }
+  (character, size) = bytes.decode_char(offset) else panic("UTF-8 is made of whole characters")
   (size, unicode.char_width(character))
 }
 
@@ -78,14 +83,15 @@ pub fn Page.new(bytes: [u8]) -> Page {
   claim result.original == bytes and result.bytes == bytes
   claim result.is_in_step()
 
+  is_utf8 = bytes.utf8() is not none
   var lines: List<List<u8>> = [[]], offsets: List<List<Size>> = [[]], offset = 0
   while offset < bytes.size {
     byte = bytes[offset]
     line = lines.size - 1
-    (size, width) = measure(bytes, offset, lines[line].size)
+    (size, width) = measure(bytes, is_utf8, offset, lines[line].size)
     lines[line].grow_by(width, if is_plain(byte) or byte == '\t' { byte } else { other_character })
     offsets[line].grow_by(width, offset)
-    if is_overlay(bytes, offset) and edit lines[line].last() is some(column) {
+    if is_utf8 and is_overlay(bytes, offset) and edit lines[line].last() is some(column) {
       column = other_character
     }
 
@@ -109,10 +115,13 @@ pub fn Page.at(self, place: Place) -> u8 {
   }
 }
 
+// Only finds one that's in UTF-8. If the rest of the page isn't, each of its three bytes has a
+// column.
 pub fn Page.has_box_drawing_at(self, place: Place) -> Bool {
-  @at(place) == other_character
-    and @bytes.decode_char(@offsets[place.line][place.column]) is some((character, _))
-    and character is '\u{2500}'..='\u{257f}'
+  @at(place) == other_character and [0, 1, 2].any(back => {
+    @bytes.decode_char(@offsets[place.line][place.column] - back) is some((character, _))
+      and character is '\u{2500}'..='\u{257f}'
+  })
 }
 
 // `at`, for the sums that claims work out.

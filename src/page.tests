@@ -12,6 +12,11 @@ test "columns are counted as an editor shows them" {
   expect column_of_x(['9', 0xb0, 'C', 'x']) == 3
 }
 
+test "unless the whole page is UTF-8, every byte but a tab or a line's end takes one column" {
+  page = Page.new(concat(["é\u{336}\u{c}\tx\r\r\n", [0xb0]]))
+  expect page.lines == [[0, 0, 0, 0, 0, '\t', '\t', '\t', 'x', 0], [0]]
+}
+
 test "nothing that can be seen is left out of the columns" {
   for code in 0..0x20000 {
     character = Char.of(u32(code)) else continue
@@ -52,7 +57,8 @@ fn starts_with_overlay(rest: [u8]) -> Bool {
   is_overlay(rest, 0) or starts_with_overlay(rest[size..])
 }
 
-test "a page that's been typed over reads back the same" (bytes: List<u8>) {
+test "a page that's been typed over reads back the same" (any_bytes: List<u8>, text: Text) {
+  bytes = each(any_bytes, copy text.bytes)
   original = Page.new(bytes)
   var page = copy original
   for line, columns in original.lines {
@@ -63,7 +69,8 @@ test "a page that's been typed over reads back the same" (bytes: List<u8>) {
 
   expect page.bytes == List.filled_by(bytes.size, offset => {
     byte = bytes[offset]
-    if is_plain(byte) and not starts_with_overlay(bytes[offset + 1..]) { 'X' } else { byte }
+    is_struck = bytes.utf8() is not none and starts_with_overlay(bytes[offset + 1..])
+    if is_plain(byte) and not is_struck { 'X' } else { byte }
   })
 
   reread = Page.new(page.bytes)

@@ -1,3 +1,4 @@
+import ./page { Flaw }
 import ./samples { sheet_of }
 
 const one_view = """
@@ -182,4 +183,9 @@ test "a box that holds anything but a title is a note" {
 test "a frame that's only partly in box-drawing characters is told how to draw one" {
   expect flaw_in(one_view.replace("- Bundle A inlet -", "─ Bundle A inlet ─"))
     == "line 2, column 4: {boxed_frame}"
+}
+
+test "a boxed title is still refused if a stray byte keeps the page from being UTF-8" {
+  page = Page.new(concat(["│ Bundle B inlet │\n9", [0xb0], "C"]))
+  expect find_views(page) fails Flaw { message: "line 1, column 3: {boxed_frame}" }
 }
