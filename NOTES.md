@@ -1,10 +1,7 @@
 # Notes
 
 ## Open questions
-- **Should a total be widened if that would push along what follows it on its line?** The ticket
-  widens every total, but rule 6 keeps each character in its column. Here the rule wins: a total grows
-  over the blanks after it, and if there are too few, as in `[plugged:9][tubes:57]`, the map is still
-  refused. `list` refuses it too, since `mark` would refuse its list (rule 11).
+None.
 
 ## Rules that must always hold
 1. Both end views agree about every tube.
@@ -81,6 +78,7 @@ Totals:
 - A total whose number doesn't fit is widened to just its digits, and is never narrowed.
 - A widened total can use up every blank before a note or another total, but has to leave one before
   a row's number. A tab that it covers is taken out, and one that it partly covers stays.
+- `list` refuses a map whose total has no room to widen, since `mark` would refuse its list (rule 11).
 - `[row …]` belongs to the nearest view to its left, or if there's none, to its right. So between two
   bundles it's the left one's, even if it's closer to the right one, or the left one has only a
   baffle on that line, which counts as 0. It always means that row, even if a bundle is named ROW.

@@ -71,6 +71,9 @@ The report gives every address in the map's numbering, and its place in the inle
 plugged   A 2 3   line 5, column 11 (listed as 7)
 plugged   A 3 5   line 6, column 14
 ```
+If lists will be joined, begin each with a `from` line, even if it's `from map`. Otherwise one list's
+side carries over into the next.
+
 Refusals quote positions as they were listed. Two addresses of one tube are that tube listed twice:
 it's reported once, by its first mention, and can't be both plugged and restored.
 
@@ -95,6 +98,9 @@ date. It refuses any map that `mark` does, and one that has a tube to print in a
 repeated.
 
 ## The map
+Keep one condenser to a file, since `[numbering: SIDE]` and a total such as `[plugged: 0]` cover every
+bundle in it.
+
 - **Views.** Each bundle has two frames, titled `Bundle NAME inlet` and `Bundle NAME outlet`. They
   can be anywhere on the page. The outlet is the inlet flipped left to right, column for column, and
   a map whose views disagree is refused.
@@ -113,6 +119,8 @@ repeated.
   frame. A map is refused if, in both views, a row's number has a different number just left of it,
   with only blanks between, as in `1   3 |`. `N2` and `(3)` aren't numbers, so `(3) 1 |` is row 1, and
   so is `3 tubes 1 |`. A second number beside one view alone, or the row's own repeated, is a note.
+- **Stray rows.** A numbered row of tubes that isn't in a titled frame is refused. A table's line such
+  as `2019 | X | leak` is taken for a stray row, so write it without the bars.
 - **Numbering.** A *side* is `inlet-left`, `inlet-right`, `outlet-left` or `outlet-right`: where a
   row's position 1 is drawn in that view. So `outlet-left` counts as `inlet-right` does.
   `[numbering: SIDE]`, anywhere outside the frames, sets the whole condenser's. `[B numbering: SIDE]`
@@ -212,4 +220,5 @@ has examples. Nor do they say that a run never crashes. Most of the claims are i
 
 Whole runs of `mark` and `list` are compared with a separate model on generated maps. Those have their
 views beside, above or below each other, supports between tubes, holes, baffles, repeated row numbers,
-totals that are too narrow and every side. A script marks, lists and widens a map of 200,000 tubes.
+totals that are too narrow and every side. Maps in an old code page are compared with their twins in
+ASCII. A script marks, lists and widens a map of 200,000 tubes.
