@@ -35,18 +35,28 @@ fn notes_on(page: Page, bundles: [Bundle], totals: [Total]) -> List<List<u8>> {
   lines
 }
 
+// Finds the first side in a line that isn't in ( ), and the column where it starts.
+fn find_bare_side(columns: [u8]) -> (Size, Side)? {
+  lowered = columns.lower_ascii()
+  sides = Side.all.filter(side => lowered.contains(side.label))
+  if sides.is_empty() { return none }
+
+  for column, is_in_parentheses in in_parentheses(columns) {
+    if is_in_parentheses { continue }
+    side = sides.first_where(side => lowered[column..].starts_with(side.label)) else continue
+    return (column, side)
+  }
+
+  none
+}
+
 // `bundles` and `totals` are those that were read from the page.
 pub fn refuse_sides_in_notes(page: Page, bundles: [Bundle], totals: [Total]) {
   for line, columns in notes_on(page, bundles, totals) {
-    is_in_parentheses = in_parentheses(columns)
-    for column in 0..columns.size {
-      if is_in_parentheses[column] { continue }
-      side = Side.all.first_where(side => columns[column..].starts_with_no_case_ascii(side.label))
-        else continue
-      fail Place { line, column }.flaw(
-        "a side in a note sets no numbering: write [numbering: {side}], "
-          + "or for one bundle [{bundles[0].name} numbering: {side}], or put the side in ( )"
-      )
-    }
+    (column, side) = find_bare_side(columns) else continue
+    fail Place { line, column }.flaw(
+      "a side in a note sets no numbering: write [numbering: {side}], "
+        + "or for one bundle [{bundles[0].name} numbering: {side}], or put the side in ( )"
+    )
   }
 }
