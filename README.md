@@ -35,9 +35,9 @@ and totals. It doesn't read standard input then, so a list that's piped in needs
 the report's last line, it says `No list was given, so no tube was plugged or restored.`, in a dry run
 too. An empty list gets no such line.
 
-The exit code is 0 for success, 1 if the map or the list is refused or `check` finds the
-map out of date, 2 for a wrong command line or a file that can't be read or saved, and 3 if the work
-was done but its report or list couldn't be printed.
+The exit code is 0 for success, 1 if the map or the list is refused or `check` finds the map out of
+date, 2 for a wrong command line or a file that can't be read or saved, and 3 if the work was done
+but its report or list couldn't be printed.
 
 ## The list
 ```text
@@ -123,10 +123,11 @@ bundle in it.
   as `2019 | X | leak` is taken for a stray row, so write it without the bars.
 - **Numbering.** A *side* is `inlet-left`, `inlet-right`, `outlet-left` or `outlet-right`: where a
   row's position 1 is drawn in that view. So `outlet-left` counts as `inlet-right` does.
-  `[numbering: SIDE]`, anywhere outside the frames, sets the whole condenser's. `[B numbering: SIDE]`
-  sets one bundle's, and wins. Otherwise it's `inlet-left`. An unknown side or bundle is refused, and
-  so is a second setting, or any other `[` whose first or second word is `numbering`. A bundle's
-  summary in the report ends with the side that the map sets, as in `, numbered from outlet-left`.
+  `[numbering: SIDE]`, outside the frames and any ( ), sets the whole condenser's.
+  `[B numbering: SIDE]` sets one bundle's, and wins. Otherwise it's `inlet-left`. An unknown side or
+  bundle is refused, and so is a second setting, or any other `[` whose first or second word is
+  `numbering`. A bundle's summary in the report ends with the side that the map sets, as in
+  `, numbered from outlet-left`.
 - **Sides in notes.** A note that has one of the four sides in it, in any case, is refused unless the
   side is in ( ). That means between a `(` and its matching `)` on one line. So
   `[Bundle A numbering: outlet-left]` and `Numbered from outlet-left` are refused, and
@@ -218,7 +219,7 @@ has examples. Nor do they say that a run never crashes. Most of the claims are i
 - That a crash, a full disk or a second run never leaves a list half marked or loses another's
   marks.
 
-Whole runs of `mark` and `list` are compared with a separate model on generated maps. Those have their
-views beside, above or below each other, supports between tubes, holes, baffles, repeated row numbers,
-totals that are too narrow and every side. Maps in an old code page are compared with their twins in
-ASCII. A script marks, lists and widens a map of 200,000 tubes.
+Whole runs of `mark` and `list` are compared with a separate model on generated maps. Those have
+their views beside, above or below each other, supports between tubes, holes, baffles, repeated row
+numbers, totals that are too narrow and every side. Maps in an old code page are compared with their
+twins in ASCII. A script marks, lists and widens a map of 200,000 tubes.
