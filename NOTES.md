@@ -1,25 +1,21 @@
 # Notes
 
-## Open questions
-None.
-
 ## Rules that must always hold
 1. Both end views agree about every tube.
 2. Every printed total equals the marks drawn, with all of its digits.
 3. An address that doesn't identify exactly one tube is refused. Positions count a row's tubes and
    holes from the list's side, or else the bundle's, or else the condenser's, or else `inlet-left`.
-4. The tubes on my list are plugged or restored, and no others are.
+4. The tubes on the list are plugged or restored, and no others are. So an empty field never gets
+   another tube marked, and however its lines count, a list never both plugs and restores one tube.
 5. A tube is marked for inspection just when it's sound and its physical neighbors surround it with
    plugs. Surrounded means more than half of them, and a support shields a tube.
-6. No character shifts out of its column, except the `]` of a total that's widened. My notes, holes
-   and numbering stay as I wrote them.
-7. The map takes my whole list or none of it, even if the run is refused or cut short.
-8. An empty cell never makes another tube get marked.
-9. A map that's refused is left byte for byte as it was.
-10. However its lines count, a list never both plugs and restores one tube.
-11. Whatever `list` prints, from any side, plugs exactly the same tubes again when it's marked on that
-    map with its plugs taken out.
-12. Once a map has been saved, `check` finds it up to date.
+6. No character shifts out of its column, except the `]` of a total that's widened. Notes, holes and
+   numbering stay as they were written.
+7. The map takes the whole list or none of it, even if the run is cut short. A run that's refused
+   leaves the map byte for byte as it was.
+8. Whatever `list` prints, from any side, plugs exactly the same tubes again when it's marked on that
+   map with its plugs taken out.
+9. Once a map has been saved, `check` finds it up to date.
 
 ## Other rules
 The list:
@@ -78,7 +74,7 @@ Totals:
 - A total whose number doesn't fit is widened to just its digits, and is never narrowed.
 - A widened total can use up every blank before a note or another total, but has to leave one before
   a row's number. A tab that it covers is taken out, and one that it partly covers stays.
-- `list` refuses a map whose total has no room to widen, since `mark` would refuse its list (rule 11).
+- `list` refuses a map whose total has no room to widen, since `mark` would refuse its list (rule 8).
 - `[row …]` belongs to the nearest view to its left, or if there's none, to its right. So between two
   bundles it's the left one's, even if it's closer to the right one, or the left one has only a
   baffle on that line, which counts as 0. It always means that row, even if a bundle is named ROW.
@@ -88,7 +84,6 @@ Totals:
 - A total that has lost its colon can have spaces anywhere among its digits, so `[plugged 1 200]` and
   `[tubes 3 5]` are refused.
 - `[A plugged 9`, which has lost both its colon and its `]`, is a note. So is `A plugged: 9]`.
-- A broken total or setting is refused in ( ) as it is elsewhere, as in `(2019: [plugged 3])`.
 - Text in brackets that's neither a total nor refused is a note, and is never refreshed.
 
 The report:

@@ -156,7 +156,7 @@ bundle in it.
   one in CP437, every byte but a tab takes one column. The code page isn't guessed, so one stray byte
   makes that so for a whole UTF-8 map, and an old map that happens to be valid UTF-8 is read as that.
 
-Anything else outside the frames is a note. NOTES.md has the finer rules and the open questions.
+Anything else outside the frames is a note. NOTES.md has the finer rules.
 
 ## How sure it is
 A run reads the map and the list, works out the new marks and totals, and draws them. The proofs are
