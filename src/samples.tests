@@ -1,4 +1,4 @@
-// Helpers that the tests share.
+// The maps and helpers that the tests share.
 import ./tubesheet { Cell, Line, Mark, Tubesheet }
 
 fn cell_for(symbol: u8) -> Cell {
@@ -35,6 +35,20 @@ pub fn map_of(picture: [Text]) -> Text {
   map
 }
 
+pub fn in_cp437(text: Str) -> List<u8> {
+  codes: [(Str, u8); 6] = [
+    ("┌", 0xda),
+    ("─", 0xc4),
+    ("┐", 0xbf),
+    ("│", 0xb3),
+    ("└", 0xc0),
+    ("┘", 0xd9),
+  ]
+  var bytes = copy text.bytes
+  for (character, code) in codes { bytes = bytes.replace(character, [code]) }
+  bytes
+}
+
 pub const small_map = """
   Unit 2, 32 °C  [plugged: 1] [inspect: 0]
     +- Bundle A inlet --+    +- Bundle A outlet -+
@@ -56,3 +70,39 @@ pub const small_map_marked = """
     +-------------------+    +-------------------+
 
   """
+
+pub const one_plug = """
+    +- Bundle A inlet --+   +- Bundle A outlet -+
+  1 | o o X o o         | 1 |         o o X o o |
+    +-------------------+   +-------------------+
+
+  """
+
+pub const two_rows = """
+    +- Bundle A inlet --+   +- Bundle A outlet -+
+  1 | o o o o           | 1 |           o o o o |
+  2 |  o o o o          | 2 |          o o o o  |
+    +-------------------+   +-------------------+
+
+  """
+
+pub const ten_tubes = """
+    +- Bundle A inlet --+   +- Bundle A outlet -+
+  1 | o o o o o         | 1 |         o o o o o |
+  2 |  o o o o o        | 2 |        o o o o o  |
+    +-------------------+   +-------------------+
+
+  """
+
+pub const outlet_numbered_map = """
+  UNIT 3  [numbering: outlet-left]
+    +- Bundle A inlet ----+    +- Bundle A outlet ---+
+  1 | o o o o o           |  1 |           o o o o o |
+  2 |o X o o o o          |  2 |          o o o o X o|
+  3 | o o o o o           |  3 |           o o o o o |
+    +---------------------+    +---------------------+
+  [plugged:  1]  [inspect:  0]
+
+  """
+
+pub const outlet_numbered_list = "plug A 1 1\nplug A 2 2\nplug A 3 1\nrestore A 2 5\n"
