@@ -1,8 +1,8 @@
 // Compares a map that's in an old code page with its twin in ASCII, which has a ~ for each byte
 // that isn't plain. An editor shows the two in the same columns.
-import ./marking { mark }
-import ./page { Flaw }
+import ./marking { Marking }
 import ./report { report }
+import ./samples { marked_or_flaw }
 
 // Bytes that would be one character in UTF-8, of each size and width, or else any one byte.
 type Piece = narrow | box | wide | emoji | stroke | invisible | tab | byte(u8)
@@ -27,11 +27,7 @@ fn twin_of(map: [u8]) -> List<u8> {
   })
 }
 
-// The report and the new map, or else the flaw.
-fn outcome_of(map: [u8]) -> (Text, List<u8>) {
-  marking = mark(map, "plug A 1 1") catch Flaw(flaw) { return (flaw.message, []) }
-  (report(marking), twin_of(marking.map))
-}
+fn report_and_twin(marking: Marking) -> Text { report(marking) + twin_of(marking.map).utf8_lossy() }
 
 test "a map in an old code page is marked as its twin is, whatever its notes" (
   beside_row: List<Piece>,
@@ -59,5 +55,6 @@ test "a map in an old code page is marked as its twin is, whatever its notes" (
     [0xb0],
     "C",
   ])
-  expect outcome_of(map) == outcome_of(twin_of(map))
+  expect marked_or_flaw(map, "plug A 1 1", report_and_twin)
+    == marked_or_flaw(twin_of(map), "plug A 1 1", report_and_twin)
 }

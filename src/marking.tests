@@ -1,23 +1,23 @@
 import ./page { Flaw }
 import ./samples { map_of, small_list, small_map, small_map_marked }
 
-fn marked(map: Str, list: Str) -> Text { mark(map, list).map.utf8_lossy() }
+fn map_after(map: Str, list: Str) -> Text { mark(map, list).map.utf8_lossy() }
 
 test "a list changes both views, the inspection marks and the totals" {
-  expect marked(small_map, small_list) == small_map_marked
+  expect map_after(small_map, small_list) == small_map_marked
 }
 
 test "a list that's been carried out changes nothing more" {
-  expect marked(small_map_marked, small_list) == small_map_marked
+  expect map_after(small_map_marked, small_list) == small_map_marked
 }
 
 test "the opposite list brings the old map back" {
   opposite = small_list.replace("plug", "restore").replace("restore A 2 1", "plug A 2 1")
-  expect marked(small_map_marked, opposite) == small_map
+  expect map_after(small_map_marked, opposite) == small_map
 }
 
 test "CR LF line ends are kept" {
-  expect marked(small_map.replace("\n", "\r\n"), small_list)
+  expect map_after(small_map.replace("\n", "\r\n"), small_list)
     == small_map_marked.replace("\n", "\r\n")
 }
 
@@ -33,7 +33,7 @@ fn slipped_map() -> Text {
 }
 
 test "stale totals and inspection marks are mended, even with an empty list" {
-  expect marked(slipped_map(), "") == small_map_marked
+  expect map_after(slipped_map(), "") == small_map_marked
 }
 
 test "the last check notices a wrong mark or total, or views that disagree" {
@@ -50,8 +50,9 @@ test "a total that outgrows its brackets refuses the run only if it has nothing 
     message: "line 1, column 25: there's no room for 10: widen this total by hand, since what follows it has to move",
   }
 
-  expect marked(small_map.replace("[plugged: 1]", "[plugged:1] "), list) == marked(small_map, list)
-  expect marked(small_map, list).contains("[plugged:10]")
+  expect map_after(small_map.replace("[plugged: 1]", "[plugged:1] "), list)
+    == map_after(small_map, list)
+  expect map_after(small_map, list).contains("[plugged:10]")
 }
 
 test "a tube among plugs is flagged at the usual spacing, and any wider spacing is refused" {
@@ -66,7 +67,7 @@ test "a tube among plugs is flagged at the usual spacing, and any wider spacing 
   }
 
   map = map_of(picture)
-  new_map = marked(map, "") catch Flaw(flaw) {
+  new_map = map_after(map, "") catch Flaw(flaw) {
     expect (pitch > 2 or blank_lines > 0) and flaw.message.contains("bundle A's spacing")
     return
   }

@@ -1,14 +1,10 @@
 import ./marking { mark }
 import ./page { Flaw }
-import ./samples { map_of }
+import ./samples { map_of, marked_or_flaw }
 
 // Plugs A 1 1 on a map that has this as its first line. Returns the new map, or else the flaw.
 fn plugged_under(heading: Str) -> Text {
-  marking = mark("{heading}\n{map_of(["o o o o"])}", "plug A 1 1") catch Flaw(flaw) {
-    return flaw.message
-  }
-
-  marking.map.utf8_lossy()
+  marked_or_flaw("{heading}\n{map_of(["o o o o"])}", "plug A 1 1")
 }
 
 test "however a setting is damaged around its side, no tube is plugged from the other end" {

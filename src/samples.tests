@@ -1,4 +1,6 @@
 // The maps and helpers that the tests share.
+import ./marking { Marking, mark }
+import ./page { Flaw }
 import ./tubesheet { Cell, Line, Mark, Tubesheet }
 
 fn cell_for(symbol: u8) -> Cell {
@@ -33,6 +35,15 @@ pub fn map_of(picture: [Text]) -> Text {
   }
 
   map
+}
+
+pub fn new_map_of(marking: Marking) -> Text { marking.map.utf8_lossy() }
+
+// Returns the new map, or whatever else `show` makes of the run. If the map is refused, it returns
+// the flaw.
+pub fn marked_or_flaw(map: [u8], list: Str = "", show: fn(Marking) -> Text = new_map_of) -> Text {
+  marking = mark(map, list) catch Flaw(flaw) { return flaw.message }
+  show(marking)
 }
 
 pub fn in_cp437(text: Str) -> List<u8> {
@@ -74,14 +85,6 @@ pub const small_map_marked = """
 pub const one_plug = """
     +- Bundle A inlet --+   +- Bundle A outlet -+
   1 | o o X o o         | 1 |         o o X o o |
-    +-------------------+   +-------------------+
-
-  """
-
-pub const two_rows = """
-    +- Bundle A inlet --+   +- Bundle A outlet -+
-  1 | o o o o           | 1 |           o o o o |
-  2 |  o o o o          | 2 |          o o o o  |
     +-------------------+   +-------------------+
 
   """

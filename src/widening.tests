@@ -1,17 +1,10 @@
 import ./marking { mark }
-import ./page { Flaw }
-import ./samples { map_of }
-
-// Returns the new map, or else the flaw.
-fn marked(map: Str) -> Text {
-  marking = mark(map, "") catch Flaw(flaw) { return flaw.message }
-  marking.map.utf8_lossy()
-}
+import ./samples { map_of, marked_or_flaw }
 
 // Marks a map of 100 sound tubes, which has this as its first line.
 fn with_heading(heading: Str) -> Text {
   body = "\n" + map_of(List.filled(10, "o o o o o o o o o o"))
-  marked(heading + body).trim_suffix(body)
+  marked_or_flaw(heading + body).trim_suffix(body)
 }
 
 fn no_room(place: Str, value: Int) -> Text {
@@ -59,10 +52,12 @@ fn with_margins(left: Str, middle: Str) -> Text {
 
 test "a total grows towards a frame, but not up against its row's number" {
   (plain, roomy, tight) = ("              1 ", "[row tubes:9]  1", "[row tubes:9] 1 ")
-  expect marked(with_margins(roomy, roomy)) == with_margins("[row tubes:10] 1", "[row tubes:10] 1")
-  expect marked(with_margins(tight, plain)) == no_room("line 2, column 12", 10)
-  expect marked(with_margins(plain, tight)) == no_room("line 2, column 49", 10)
-  expect marked(with_margins("[tubes:9] 0   1 ", plain)) == with_margins("[tubes:10]0   1 ", plain)
+  expect marked_or_flaw(with_margins(roomy, roomy))
+    == with_margins("[row tubes:10] 1", "[row tubes:10] 1")
+  expect marked_or_flaw(with_margins(tight, plain)) == no_room("line 2, column 12", 10)
+  expect marked_or_flaw(with_margins(plain, tight)) == no_room("line 2, column 49", 10)
+  expect marked_or_flaw(with_margins("[tubes:9] 0   1 ", plain))
+    == with_margins("[tubes:10]0   1 ", plain)
 }
 
 test "the last check notices a character that has left its column" {

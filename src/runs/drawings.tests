@@ -1,7 +1,7 @@
 // Whole runs that show which drawings are refused, and which near misses are only notes.
 import server/scenarios { CommandResult, read_file, run_command, write_file }
 import /src/main { with_tool }
-import /src/samples { in_cp437, one_plug, ten_tubes, two_rows }
+import /src/samples { in_cp437, one_plug, ten_tubes }
 
 // However the tool is run, it refuses the map with this message and leaves it as it was.
 fn expect_refusal(map: Str, message: Str) {
@@ -59,7 +59,7 @@ test "a bundle whose tubes are four columns apart is refused, though another is 
 
     """
   expect_refusal(
-    two_rows + wide,
+    ten_tubes + wide,
     "line 5, column 3: bundle B's spacing is too wide: draw a row's tubes two columns apart",
   )
 }
@@ -149,14 +149,14 @@ test "a second number is fine beside one view, in a note or if it's the row's ow
 
 test "a numbering that has lost its colon is refused" with scenarios {
   expect_refusal(
-    "UNIT 6  [A numbering outlet-left]\n" + two_rows,
+    "UNIT 6  [A numbering outlet-left]\n" + ten_tubes,
     "line 1, column 9: expected [numbering: SIDE] or [BUNDLE numbering: SIDE]: put a note in ( )",
   )
 }
 
 test "a numbering whose side is a number isn't taken for a total" with scenarios {
   expect_refusal(
-    "[numbering: 1]\n" + two_rows,
+    "[numbering: 1]\n" + ten_tubes,
     "line 1, column 1: a numbering's side is inlet-left, inlet-right, outlet-left or outlet-right",
   )
 }

@@ -1,7 +1,7 @@
 // Whole runs that show how an outage's list is read, and which tubes its addresses name.
 import server/scenarios { CommandResult, read_file, run_command, write_file }
 import /src/main { with_tool }
-import /src/samples { outlet_numbered_list, outlet_numbered_map, small_map, two_rows }
+import /src/samples { outlet_numbered_list, outlet_numbered_map, small_map, ten_tubes }
 
 const two_numberings = """
   UNIT 4  [b Numbering: OUTLET-RIGHT]
@@ -43,13 +43,13 @@ fn expect_rejection(map: Str, list: Str, message: Str) {
 
 test "tabs can be around an entry, in its comment or beside its commas" with scenarios {
   with_tool(() => {
-    write_file("map", two_rows)
+    write_file("map", ten_tubes)
     list = "\t\tplug\tA\t1\t1\t\t# leak\t\tfound\nplug,\tA,\t2,\t3\n"
     expect run_command("mark map -", input: list) == CommandResult {
       stdout: """
         plugged  A 1 1  line 2, column 5
         plugged  A 2 3  line 3, column 10
-        Bundle A: 8 tubes, 2 plugged, 0 to inspect
+        Bundle A: 10 tubes, 2 plugged, 0 to inspect
         The map is saved.
 
         """,
@@ -155,7 +155,7 @@ test "one bad address refuses the whole list" with scenarios {
 
 test "an empty cell between tabs refuses the whole list" with scenarios {
   with_tool(() => {
-    write_file("map", two_rows)
+    write_file("map", ten_tubes)
     expect run_command("mark map -", input: "plug\tA\t1\t1\nplug\tA\t\t2\t3\n") == CommandResult {
       exit_code: 1,
       stderr: """
@@ -165,7 +165,7 @@ test "an empty cell between tabs refuses the whole list" with scenarios {
         """,
     }
 
-    expect read_file("map") == two_rows
+    expect read_file("map") == ten_tubes
   })
 }
 
