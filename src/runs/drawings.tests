@@ -1,7 +1,7 @@
 // Whole runs that show which drawings are refused, and which near misses are only notes.
 import server/scenarios { CommandResult, read_file, run_command, write_file }
 import /src/main { with_tool }
-import /src/samples { in_cp437, one_plug, ten_tubes }
+import /src/samples { in_cp437, map_of, marked_or_flaw, one_plug, ten_tubes }
 
 // However the tool is run, it refuses the map with this message and leaves it as it was.
 fn expect_refusal(map: Str, message: Str) {
@@ -18,6 +18,19 @@ fn expect_refusal(map: Str, message: Str) {
 }
 
 // Frames and spacing.
+
+test "an outlet view that isn't flipped is refused" with scenarios {
+  map = """
+      +- Bundle A inlet --+   +- Bundle A outlet -+
+    1 |o X o o            | 1 |            o X o o|
+      +-------------------+   +-------------------+
+
+    """
+  expect_refusal(
+    map,
+    "line 2, column 6: the inlet view has a plugged tube, but the outlet view has a sound tube at line 2, column 44",
+  )
+}
 
 test "a bundle that's framed in box-drawing characters is refused" with scenarios {
   boxed = """
@@ -197,7 +210,7 @@ test "a total that would push a note out of its column is refused" with scenario
   )
 }
 
-// Notes in ( ).
+// Notes in ( ) and [ ].
 
 test "a total or a setting in ( ) is refused" with scenarios {
   (record, start) = each(
@@ -227,4 +240,68 @@ test "a total between two notes is refreshed, and a side or a [ ] can be in ( )"
 
     expect read_file("map")?.ends_with("(2019) [plugged: 1] (spring)  (see [drawing 4])\n") == true
   })
+}
+
+test "a setting or a total counts inside another [ ], and after a ( that's never closed"
+    with scenarios {
+  map = """
+    [see [numbering: outlet-left] here]
+      +- Bundle A inlet --+   +- Bundle A outlet -+
+    1 |o o o o o          | 1 |          o o o o o|
+      +-------------------+   +-------------------+
+    (so far [now [plugged: 0]] [plugged=9]
+
+    """
+  with_tool(() => {
+    write_file("map", map)
+    list = "plug A 1 1\n"
+    expect run_command("mark map -", input: list) == CommandResult {
+      stdout: """
+        plugged  A 1 1   line 3, column 12
+        total    0 -> 1  line 5, column 23
+        Bundle A: 5 tubes, 1 plugged, 0 to inspect, numbered from outlet-left
+        The map is saved.
+
+        """,
+    }
+  })
+}
+
+// Maps that have several flaws.
+
+test "a broken setting or total is reported before a side in a note above it" with scenarios {
+  (foot, message) = each(
+    (
+      "[plugged 0]\n[numbering: left]\n",
+      "line 6, column 1: a numbering's side is inlet-left, inlet-right, outlet-left or outlet-right",
+    ),
+    (
+      "[Rev: 3]\n",
+      "line 5, column 1: a total counts tubes, plugged, sound or inspect: put a note in ( )",
+    ),
+  )
+  expect_refusal("Numbered from outlet-left\n{one_plug}{foot}", message)
+}
+
+test "of two kinds of flaw, the same one is reported whichever is drawn first" {
+  // Each is reported ahead of those below it.
+  flaws: List<(Text, Str)> = [
+    ("│ Bundle B inlet │\n", "box-drawing"),
+    ("+- Bundle C -+\n", "expected a title"),
+    ("7 |o o|\n", "isn't in a frame"),
+    (one_plug, "already has an inlet view"),
+    ("[numbering: left]\n", "a numbering's side"),
+    ("+- Bundle D inlet -+\n+------------------+\n", "has no outlet view"),
+    (map_of(["o   o   o"]).replace("Bundle A", "Bundle E"), "spacing is too wide"),
+    ("[plugged 0]\n", "has no colon"),
+    ("outlet-left\n", "a side in a note"),
+    ("[tubes:](as built)\n", "no room"),
+  ]
+  for index, (winner, message) in flaws {
+    expect marked_or_flaw(ten_tubes + winner).contains(message)
+    for (loser, _) in flaws[index + 1..] {
+      expect marked_or_flaw(winner + ten_tubes + loser).contains(message)
+      expect marked_or_flaw(loser + ten_tubes + winner).contains(message)
+    }
+  }
 }

@@ -134,6 +134,58 @@ test "holes take positions from either side, and are in no total" with scenarios
   })
 }
 
+test "a sound tube beyond a support doesn't count as a neighbor" with scenarios {
+  map = """
+      +- Bundle A inlet --+   +- Bundle A outlet -+
+    1 | o o o#o           | 1 |           o#o o o |
+    2 |o o o o o          | 2 |          o o o o o|
+    3 | o o o o           | 3 |           o o o o |
+      +-------------------+   +-------------------+
+
+    """
+  with_tool(() => {
+    write_file("map", map)
+    list = "plug A 1 1\nplug A 1 2\nplug A 2 1\nplug A 2 3\n"
+    expect run_command("mark map -", input: list) == CommandResult {
+      stdout: """
+        plugged  A 1 1  line 2, column 5
+        plugged  A 1 2  line 2, column 7
+        plugged  A 2 1  line 3, column 4
+        plugged  A 2 3  line 3, column 8
+        inspect  A 1 3  line 2, column 9
+        inspect  A 2 2  line 3, column 6
+        Bundle A: 13 tubes, 4 plugged, 2 to inspect
+        The map is saved.
+
+        """,
+    }
+  })
+}
+
+test "restoring a tube clears the marks that its plug caused, and no others" with scenarios {
+  map = """
+      +- Bundle A inlet --+   +- Bundle A outlet -+
+    1 |? X o X ?          | 1 |          ? X o X ?|
+      +-------------------+   +-------------------+
+
+    """
+  with_tool(() => {
+    write_file("map", map)
+    list = "restored A 1 4\nrestore a 1 3\n"
+    expect run_command("mark map -", input: list) == CommandResult {
+      stdout: """
+        restored              A 1 4  line 2, column 10
+        already sound         A 1 3  line 2, column 8
+        still to inspect      A 1 1  line 2, column 4
+        no longer to inspect  A 1 5  line 2, column 12
+        Bundle A: 5 tubes, 1 plugged, 1 to inspect
+        The map is saved.
+
+        """,
+    }
+  })
+}
+
 // Lists that are refused.
 
 test "one bad address refuses the whole list" with scenarios {
@@ -167,6 +219,22 @@ test "an empty cell between tabs refuses the whole list" with scenarios {
 
     expect read_file("map") == ten_tubes
   })
+}
+
+test "an address in a row whose number is repeated is refused" with scenarios {
+  map = """
+      +- Bundle A inlet --+   +- Bundle A outlet -+
+    1 |o o o              | 1 |              o o o|
+    2 | o o o             | 2 |             o o o |
+    1 |o o o              | 1 |              o o o|
+      +-------------------+   +-------------------+
+
+    """
+  expect_rejection(
+    map,
+    "plug A 2 1\nplug A 1 1\n",
+    "line 2: A 1 1: more than one row is numbered 1",
+  )
 }
 
 test "an address that names a hole is refused" with scenarios {

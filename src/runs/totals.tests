@@ -13,6 +13,35 @@ const nine_plugs = """
 
   """
 
+test "a row's total between two bundles is the left one's, though it's nearer the right"
+    with scenarios {
+  map = """
+      +- Bundle A inlet --+                         +- Bundle B inlet --+
+    1 |o o o o o          |      [row plugged: 0] 1 |o o o o o o        |
+      +-------------------+                         +-------------------+
+      +- Bundle A outlet -+                         +- Bundle B outlet -+
+    1 |          o o o o o|                       1 |        o o o o o o|
+      +-------------------+                         +-------------------+
+
+    """
+  with_tool(() => {
+    write_file("map", map)
+    list = "plug A 1 3\nplug B 1 3\nplug B 1 4\n"
+    expect run_command("mark map -", input: list) == CommandResult {
+      stdout: """
+        plugged  A 1 3   line 2, column 8
+        plugged  B 1 3   line 2, column 54
+        plugged  B 1 4   line 2, column 56
+        total    0 -> 1  line 2, column 43
+        Bundle A: 5 tubes, 1 plugged, 0 to inspect
+        Bundle B: 6 tubes, 2 plugged, 0 to inspect
+        The map is saved.
+
+        """,
+    }
+  })
+}
+
 test "a total is widened when it gains a digit, and stays wide when it loses it" with scenarios {
   with_tool(() => {
     write_file("map", nine_plugs)
