@@ -1,9 +1,9 @@
 // Reads which side a map counts its positions from. [numbering: outlet-left] is for the whole
 // condenser, and [B numbering: inlet-right] for one bundle.
+import ./names { bundle_name, is_name_character }
 import ./page { Page, Place }
 import ./parentheses { in_parentheses, may_be_a_note }
 import ./sides { Side, find_side, side_choices }
-import ./views { bundle_name, is_name_character }
 
 const word_breaks = ascii_set(" \t:")
 

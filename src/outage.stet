@@ -1,9 +1,9 @@
 // Reads an outage's list of tubes, and carries it out. Each line is like "plug A 12 7", or
 // like "from outlet-left", which sets the side that the following lines count from.
 import ./bundles { Bundle, has_distinct_names }
+import ./names { bundle_name }
 import ./sides { Side, find_side, side_choices }
 import ./tubesheet { Cell, Spot, has_address, is_repeated }
-import ./views { bundle_name }
 
 const separators = ascii_set(", \t")
 

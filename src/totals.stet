@@ -1,10 +1,10 @@
 // Finds the totals in a map's margins, and refreshes them. A total is in square brackets, and its
 // label says what it counts: [plugged:  12], [A tubes: 480] or [row inspect: 1].
 import ./bundles { Bundle }
+import ./names { bundle_name }
 import ./page { Page, Place, is_plain }
 import ./parentheses { in_parentheses, may_be_a_note }
 import ./tubesheet { Measure }
-import ./views { bundle_name }
 
 const digits_and_blanks = ascii_set("0123456789 \t")
 

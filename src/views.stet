@@ -4,6 +4,7 @@
 //     1 |   o o X # o o    |
 //     2 |  o o o o#o o o   |
 //       +------------------+
+import ./names { bundle_name }
 import ./page { Page, Place, is_blank, is_plain }
 import ./tubesheet { Cell, Line, Mark, Measure, Tubesheet }
 
@@ -76,20 +77,6 @@ pub proof fn sheet_counts_its_marks(frame: Frame, page: Page, sheet: Tubesheet, 
 
   about frame.shows(page, sheet), frame.marks(page, measure)
   claim sheet.count(measure) == frame.marks(page, measure)
-}
-
-pub fn is_name_character(byte: u8) -> Bool {
-  byte.is_letter() or byte.is_digit() or byte is '-' | '_' | '.'
-}
-
-// Returns the name in capitals, since "a" and "A" are the same bundle.
-pub fn bundle_name(word: [u8]) -> Text? {
-  claim (result is not none)
-    == word.all(byte => byte is 'a'..='z' | 'A'..='Z' | '0'..='9' | '-' | '_' | '.')
-  claim if result is some(name) { name == word.map(byte => byte.upper_ascii()) }
-
-  if not word.all(byte => is_name_character(byte)) { return none }
-  word.upper_ascii().into_text()
 }
 
 // Returns none unless the words are just "Bundle", a name and an end.
