@@ -1,5 +1,6 @@
 // Joins each bundle's two end views into one tubesheet, and draws both views from it.
-import ./numbering { find_settings, numbering_of }
+import ./brackets { find_brackets }
+import ./numbering { numbering_of, read_settings }
 import ./page { Flaw, Page, Place }
 import ./sides { Side }
 import ./tubesheet { Cell, Spot, Tubesheet }
@@ -185,7 +186,7 @@ pub fn read_bundles(page: Page) -> List<Bundle> {
     fail Flaw { message: "no frame has a title such as +- Bundle A inlet -+" }
   }
 
-  settings = find_settings(page, views.map((_, view) => view.bundle))
+  settings = read_settings(find_brackets(page), views.map((_, view) => view.bundle))
   var bundles = List<Bundle>()
   for (name, end), view in views {
     invariant has_distinct_names(bundles)

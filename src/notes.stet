@@ -1,29 +1,20 @@
 // Refuses a note that may be meant as the numbering. If it were ignored, a list would plug tubes
 // from the wrong end.
+import ./brackets { find_brackets }
 import ./bundles { Bundle }
-import ./numbering { find_settings }
+import ./numbering { read_settings }
 import ./page { Page, Place }
 import ./parentheses { in_parentheses }
 import ./sides { Side }
 import ./totals { Total }
 
-// Blanks out the [ ] that `column` is in.
-fn erase_brackets(edit columns: [u8], column: Size) {
-  open = columns[..=column].find_last('[') else panic("a setting or a total has its [")
-  close = open + (columns[open..].find(']') else panic("a setting or a total has its ]"))
-  columns[open..=close].fill(' ')
-}
-
 // The page's lines without their settings, totals and titles. A bundle can be named after a side,
 // so any of those can hold one.
 fn notes_on(page: Page, bundles: [Bundle], totals: [Total]) -> List<List<u8>> {
   var lines = copy page.lines
-  for setting in find_settings(page, bundles.map(bundle => bundle.name)) {
-    erase_brackets(edit lines[setting.place.line], setting.place.column)
-  }
-
-  for total in totals {
-    erase_brackets(edit lines[total.start.line], total.start.column)
+  settings = read_settings(find_brackets(page), bundles.map(bundle => bundle.name))
+  for span in settings.map(setting => setting.span) + totals.map(total => total.span) {
+    lines[span.line][span.open..=span.close].fill(' ')
   }
 
   for bundle in bundles {

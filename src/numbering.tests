@@ -1,5 +1,8 @@
+import ./brackets { find_brackets }
+import ./page { Page }
+
 fn sides_of_a_and_b(text: Str) -> (Side?, Side?) {
-  settings = find_settings(Page.new(text), ["A", "B"])
+  settings = read_settings(find_brackets(Page.new(text)), ["A", "B"])
   (numbering_of("A", settings), numbering_of("B", settings))
 }
 

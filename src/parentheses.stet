@@ -1,8 +1,5 @@
 // Finds what's in ( ), which is how a map shows that something is only a note.
 
-// Follows "this total" or "this numbering". Either could be today's, or an old record of one.
-pub const may_be_a_note = "is in ( ), so it may be a note: take out either the ( ) or the [ ]"
-
 // For each column of a line, whether it's between a ( and its matching ). That's so just when the
 // text before it has a spare (, and the text after it has a spare ).
 pub fn in_parentheses(columns: [u8]) -> List<Bool> {

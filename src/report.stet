@@ -57,7 +57,7 @@ fn rows_of(marking: Marking) -> List<List<Text>> {
     if total.printed == value { continue }
     old_value = total.printed.map(printed => "{printed}") else "blank"
     remark = if total.extra_digits(marking.after).is_empty() { "" } else { " (widened)" }
-    rows.push(["total", "{old_value} -> {value}", "{total.start}{remark}"])
+    rows.push(["total", "{old_value} -> {value}", "{total.number_start()}{remark}"])
   }
 
   rows

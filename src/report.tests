@@ -102,7 +102,8 @@ test "the report tells of just the tubes and totals that change, in either view"
   }
 
   for index, total in find_totals(new_page, marking.after) {
-    expect tells_of_a_change(text, total.start) == (total.printed != marking.totals[index].printed)
+    expect tells_of_a_change(text, total.number_start())
+      == (total.printed != marking.totals[index].printed)
   }
 }
 

@@ -1,9 +1,9 @@
 // Finds the totals in a map's margins, and refreshes them. A total is in square brackets, and its
 // label says what it counts: [plugged:  12], [A tubes: 480] or [row inspect: 1].
+import ./brackets { Bracket, Span, find_brackets, is_pair }
 import ./bundles { Bundle }
 import ./names { bundle_name }
 import ./page { Page, Place, is_plain }
-import ./parentheses { in_parentheses, may_be_a_note }
 import ./tubesheet { Measure }
 
 const digits_and_blanks = ascii_set("0123456789 \t")
@@ -11,15 +11,19 @@ const digits_and_blanks = ascii_set("0123456789 \t")
 // Bundles are indexes into the map's list of them, and `y` is a line of that bundle's tubesheet.
 type Scope = condenser | bundle(Size) | row(bundle: Size, y: Size)
 
-// The number has the `width` columns from `start`, which are all those between : and ].
+// Its number has all the columns between the colon and the ].
 pub type Total {
   scope: Scope,
   measure: Measure,
-  pub readonly start: Place,
-  width: Size,
+  pub readonly span: Span,
+  colon: Size,
   // This is none if it's been left blank.
   pub readonly printed: Int?,
 }
+
+pub fn Total.number_start(self) -> Place { Place { line: @span.line, column: @colon + 1 } }
+
+fn Total.width(self) -> Int { @span.close - @colon - 1 }
 
 // It's a row that's drawn on this line of the page, in one of its bundle's views.
 spec fn Scope.is_row_on(self, line: Int, bundles: [Bundle]) -> Bool {
@@ -87,18 +91,16 @@ fn is_good_label(label: [u8], bundles: [Bundle]) -> Bool {
   }
 }
 
-// `inside` is the text between the bracket at `place` and the one that closes it.
-fn refuse_lost_colon(inside: [u8], place: Place, bundles: [Bundle]) {
-  label = inside.trim_end_chars(digits_and_blanks)
-  if inside[label.size..].any(byte => byte.is_digit()) and is_good_label(label, bundles) {
-    fail place.flaw("this total has no colon: add one before its number, or put a note in ( )")
+fn refuse_lost_colon(bracket: Bracket, bundles: [Bundle]) {
+  label = bracket.inside.trim_end_chars(digits_and_blanks)
+  if bracket.inside[label.size..].any(byte => byte.is_digit()) and is_good_label(label, bundles) {
+    fail bracket.flaw("this total has no colon: add one before its number, or put a note in ( )")
   }
 }
 
-// Nothing closes the bracket at `place`. `rest` follows it, up to the next [ or the line's end.
-fn refuse_lost_bracket(rest: [u8], place: Place, bundles: [Bundle]) {
-  if rest.cut(':') is (label, some(_)) and is_good_label(label, bundles) {
-    fail place.flaw("this total has no ]: add one after its number, or put a note in ( )")
+fn refuse_lost_bracket(bracket: Bracket, bundles: [Bundle]) {
+  if bracket.inside.cut(':') is (label, some(_)) and is_good_label(label, bundles) {
+    fail bracket.flaw("this total has no ]: add one after its number, or put a note in ( )")
   }
 }
 
@@ -109,27 +111,35 @@ spec fn looks_like_a_total(inside: [u8]) -> Bool {
     and field.trim().parse_digits(10) is not none
 }
 
-// `inside` is the text between the bracket at `place` and the one that closes it. Returns none if
-// that's a note. What looks like half a total is refused, or a typo would leave it stale for ever.
-fn read_total(inside: [u8], place: Place, is_in_parentheses: Bool, bundles: [Bundle]) -> Total? {
-  claim if succeeds and looks_like_a_total(inside) { result is not none }
+// Returns none if the bracket is a note. What looks like half a total is refused, or a typo would
+// leave it stale for ever.
+fn read_total(bracket: Bracket, bundles: [Bundle]) -> Total? {
+  claim if succeeds and bracket.is_closed and looks_like_a_total(bracket.inside) {
+    result is not none
+  }
+
   claim if succeeds and result is some(total) {
-    inside.cut(':').0.word_list().last() is some(word)
+    bracket.inside.cut(':').0.word_list().last() is some(word)
       and word.equals_no_case_ascii(total.measure.name)
   }
 
   claim if succeeds and result is some(total) {
-    field_start = total.start.column - place.column - 1
-    total.start.line == place.line
-      and 1 <= field_start
-      and field_start + total.width == inside.size
+    (inside, field_start) = (bracket.inside, total.colon - bracket.span.open)
+    bracket.is_closed
+      and total.span == bracket.span
+      and 1 <= field_start <= inside.size
       and inside[field_start - 1] == ':'
       and (every x in field_start..inside.size { inside[x] is ' ' | '0'..='9' })
       and total.printed == inside[field_start..].trim().parse_digits(10)
   }
 
-  (label, some(field)) = inside.cut(':') else {
-    refuse_lost_colon(inside, place, bundles)
+  if not bracket.is_closed {
+    refuse_lost_bracket(bracket, bundles)
+    return none
+  }
+
+  (label, some(field)) = bracket.inside.cut(':') else {
+    refuse_lost_colon(bracket, bundles)
     return none
   }
 
@@ -139,97 +149,52 @@ fn read_total(inside: [u8], place: Place, is_in_parentheses: Bool, bundles: [Bun
   printed = number.parse_digits(10)
   measure = find_measure(last_word) else {
     if printed is none { return none }
-    fail place.flaw("a total counts tubes, plugged, sound or inspect: put a note in ( )")
+    fail bracket.flaw("a total counts tubes, plugged, sound or inspect: put a note in ( )")
   }
 
   if not field.all(byte => is_plain(byte)) or (printed is none and not number.is_empty()) {
-    fail place.flaw("expected only digits and spaces after this total's colon")
+    fail bracket.flaw("expected only digits and spaces after this total's colon")
   }
 
-  if is_in_parentheses { fail place.flaw("this total {may_be_a_note}") }
+  bracket.refuse_in_parentheses("total")
 
   Total {
-    scope: read_scope(words[..words.size - 1], bundles, place),
+    scope: read_scope(words[..words.size - 1], bundles, bracket.span.opening()),
     measure,
-    start: Place { line: place.line, column: place.column + label.size + 2 },
-    width: field.size,
+    span: bracket.span,
+    colon: bracket.span.open + 1 + label.size,
     printed,
   }
 }
 
 // Its columns are between : and ], and hold only spaces and the digits of what's printed.
 pub spec fn Total.is_read_from(self, page: Page) -> Bool {
-  Place { line, column } = @start
-  page.symbol(line, column - 1) == ':'
-    and page.symbol(line, column + @width) == ']'
-    and (every x in column..column + @width { page.symbol(line, x) is ' ' | '0'..='9' })
-    and @printed == page.lines[line][column..column + @width].trim().parse_digits(10)
+  Span { line, close, .. } = @span
+  @colon < close
+    and page.symbol(line, @colon) == ':'
+    and page.symbol(line, close) == ']'
+    and (every x in @colon + 1..close { page.symbol(line, x) is ' ' | '0'..='9' })
+    and @printed == page.lines[line][@colon + 1..close].trim().parse_digits(10)
 }
 
-// `open` and `close` are a pair of brackets around something like "plugged: 12".
-spec fn has_total_between(columns: [u8], open: Int, close: Int) -> Bool {
-  0 <= open < close < columns.size
-    and columns[open] == '['
-    and columns[close] == ']'
-    and (every x in open + 1..close { columns[x] is not '[' | ']' })
-    and looks_like_a_total(columns[open + 1..close])
-}
-
-// Each such pair that closes on this line, before the column `end`, is among the totals.
-spec fn misses_none(totals: [Total], line: Int, columns: [u8], end: Int) -> Bool {
-  every close in 0..end {
-    every open in 0..close {
-      if has_total_between(columns, open, close) {
-        any total in totals {
-          total.start.line == line and total.start.column + total.width == close
-        }
+// Each pair of brackets around something like "plugged: 12" is among the totals.
+spec fn misses_none(totals: [Total], page: Page) -> Bool {
+  every line, columns in page.lines {
+    every open: Int, close: Int {
+      if is_pair(columns, open, close) and looks_like_a_total(columns[open + 1..close]) {
+        any total in totals { total.span.line == line and total.span.close == close }
       }
     }
   }
 }
 
 pub fn find_totals(page: Page, bundles: [Bundle]) -> List<Total> {
-  claim if succeeds {
-    every line, columns in page.lines { misses_none(result, line, columns, columns.size) }
-  }
-
+  claim if succeeds { misses_none(result, page) }
   claim if succeeds {
     every total in result { total.is_read_from(page) }
   }
 
-  var totals = List<Total>()
-  for line, columns in page.lines {
-    is_in_parentheses = in_parentheses(columns)
-    var opening: Size? = none
-    for column, byte in columns {
-      invariant every open in 0..column {
-        if columns[open] == '[' and every x in open + 1..column { columns[x] is not '[' | ']' } {
-          opening == open
-        }
-      }
-
-      invariant every done in 0..line {
-        misses_none(totals, done, page.lines[done], page.lines[done].size)
-      }
-
-      if byte == '[' and replace(edit opening, column) is some(start) {
-        refuse_lost_bracket(columns[start + 1..column], Place { line, column: start }, bundles)
-      }
-
-      if byte == ']' and opening.take() is some(start) {
-        (inside, place) = (columns[start + 1..column], Place { line, column: start })
-        if read_total(inside, place, is_in_parentheses[start], bundles) is some(total) {
-          totals.push(total)
-        }
-      }
-    }
-
-    if opening is some(start) {
-      refuse_lost_bracket(columns[start + 1..], Place { line, column: start }, bundles)
-    }
-  }
-
-  totals
+  find_brackets(page).filter_map(bracket => read_total(bracket, bundles))
 }
 
 // How many of the symbols that it counts are on the page, in the inlet views.
@@ -255,24 +220,20 @@ pub fn Total.value(self, bundles: [Bundle]) -> Int {
   }
 }
 
-pub fn Total.closing_bracket(self) -> Place {
-  Place { line: @start.line, column: @start.column + @width }
-}
-
 // The last digits of its value, for which it has no columns.
 pub fn Total.extra_digits(self, bundles: [Bundle]) -> Text {
-  claim result.is_empty() == ("{@value(bundles)}".size <= @width)
+  claim result.is_empty() == ("{@value(bundles)}".size <= @width())
   claim every byte in result.bytes { byte is '0'..='9' }
 
   digits = "{@value(bundles)}"
-  digits[min(@width, digits.size)..]
+  digits[min(@width(), digits.size)..]
 }
 
 // The byte at `offset` is between its colon and its closing bracket.
 pub spec fn Total.has_column_at(self, page: Page, offset: Int) -> Bool {
   any place: Place {
-    place.line == @start.line
-      and @start.column <= place.column < @start.column + @width
+    place.line == @span.line
+      and @colon < place.column < @span.close
       and page.offset(place.line, place.column) == offset
   }
 }
@@ -301,9 +262,9 @@ pub fn Total.draw(self, bundles: [Bundle], edit page: Page) {
   value = @value(bundles)
   if @printed == value { return }
 
-  for index, byte in "{value}".pad_start(@width).bytes[..@width] {
-    place = Place { line: @start.line, column: @start.column + index }
-    prove index < @width
+  for index, byte in "{value}".pad_start(@width()).bytes[..@width()] {
+    place = Place { line: @span.line, column: @colon + 1 + index }
+    prove index < @width()
     prove if (old page).offset(place.line, place.column) is some(offset) {
       @has_column_at(old page, offset)
     }

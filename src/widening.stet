@@ -31,12 +31,11 @@ spec fn is_blank_after(page: Page, place: Place, offset: Int) -> Bool {
 // It only adds digits, just before a total's ], and only drops blanks, just after one.
 pub spec fn Widening.only_widens(self, page: Page, totals: [Total]) -> Bool {
   (every offset, digits in @added {
-    (every byte in digits.bytes { byte is '0'..='9' }) and any total in totals {
-      page.offset(total.start.line, total.closing_bracket().column) == offset
-    }
+    (every byte in digits.bytes { byte is '0'..='9' })
+      and any total in totals { page.offset(total.span.line, total.span.close) == offset }
   })
     and every offset in @dropped {
-      any total in totals { is_blank_after(page, total.closing_bracket(), offset) }
+      any total in totals { is_blank_after(page, total.span.closing(), offset) }
     }
 }
 
@@ -52,12 +51,12 @@ pub fn plan_widening(page: Page, totals: [Total], bundles: [Bundle]) -> Widening
     digits = total.extra_digits(bundles)
     if digits.is_empty() { continue }
 
-    Place { line, column } = total.closing_bracket()
+    Place { line, column } = total.span.closing()
     (columns, offsets) = (page.lines[line], page.offsets[line])
     end = column + 1 + digits.size
     if not columns[column + 1..].first_items(digits.size).all(is_blank)
         or starts_row_number(page, Place { line, column: end }, bundles) {
-      fail total.start.flaw(
+      fail total.number_start().flaw(
         "there's no room for {total.value(bundles)}: widen this total by hand, since what follows it has to move"
       )
     }
@@ -65,7 +64,7 @@ pub fn plan_widening(page: Page, totals: [Total], bundles: [Bundle]) -> Widening
     widening.added[offsets[column]] = digits
     for covered in column + 1..min(end, columns.size) {
       prove if page.is_in_step() {
-        is_blank_after(page, total.closing_bracket(), offsets[covered])
+        is_blank_after(page, total.span.closing(), offsets[covered])
       } by {
         prove page.offset(line, covered) == offsets[covered]
         prove every x in column + 1..=covered { page.symbol(line, x) is ' ' | '\t' }
@@ -107,8 +106,9 @@ pub fn Widening.apply(self, bytes: [u8]) -> List<u8> {
 pub fn keeps_columns(before: Page, after: Page, totals: [Total], bundles: [Bundle]) -> Bool {
   var in_totals = Set<Place>()
   for total in totals {
-    end = total.closing_bracket().column + total.extra_digits(bundles).size
-    for column in total.start.column..=end { in_totals.add(Place { ..total.start, column }) }
+    start = total.number_start()
+    end = total.span.close + total.extra_digits(bundles).size
+    for column in start.column..=end { in_totals.add(Place { ..start, column }) }
   }
 
   if after.lines.size != before.lines.size { return false }
