@@ -2,7 +2,7 @@
 // label says what it counts: [plugged:  12], [A tubes: 480] or [row inspect: 1].
 import ./brackets { Bracket, Span, find_brackets, is_pair }
 import ./bundles { Bundle }
-import ./names { bundle_name }
+import ./labels { Subject, read_label }
 import ./page { Page, Place, is_plain }
 import ./tubesheet { Measure }
 
@@ -49,57 +49,33 @@ fn row_beside(bundles: [Bundle], place: Place) -> Scope? {
   (try candidates.min_by(((is_to_right, distance, _)) => (is_to_right, distance))).2
 }
 
-fn find_measure(word: [u8]) -> Measure? {
-  Measure.all.first_where(measure => word.equals_no_case_ascii(measure.name))
-}
-
-fn find_bundle(word: [u8], bundles: [Bundle]) -> Size? {
-  name = try bundle_name(word)
-  bundles.find_where(bundle => bundle.name == name)
-}
-
-// `words` are those of the label that come before its measure.
-fn read_scope(words: [[u8]], bundles: [Bundle], place: Place) -> Scope {
+// `place` is where the total is on the page.
+fn scope_of(subject: Subject, place: Place, bundles: [Bundle]) -> Scope {
   claim if succeeds {
-    match result {
-      :condenser => words.size == 0
-      :bundle(index) => words.size == 1
-        and index < bundles.size
-        and bundles[index].name == words[0].map(byte => byte.upper_ascii())
-      :row(_, _) => words.size == 1
-        and words[0].equals_no_case_ascii("row")
-        and result.is_row_on(place.line, bundles)
+    match subject {
+      :condenser => result == :condenser
+      :bundle(index) => result == :bundle(index)
+      :row => result.is_row_on(place.line, bundles)
     }
   }
 
-  if words.is_empty() { return :condenser }
-  if words is [word] and word.equals_no_case_ascii("row") {
-    return row_beside(bundles, place) else fail place.flaw("this total isn't beside a row")
-  }
-
-  if words is [word] and find_bundle(word, bundles) is some(index) { return :bundle(index) }
-  fail place.flaw("a total's label can only begin with \"row\" or with a bundle on the map")
-}
-
-// A good label is a measure, alone or after "row" or the name of a bundle on the map.
-fn is_good_label(label: [u8], bundles: [Bundle]) -> Bool {
-  match label.words().list() {
-    [measure] => find_measure(measure) is not none
-    [scope, measure] => find_measure(measure) is not none
-      and (scope.equals_no_case_ascii("row") or find_bundle(scope, bundles) is not none)
-    else => false
+  match subject {
+    :condenser => :condenser
+    :bundle(index) => :bundle(index)
+    :row => row_beside(bundles, place) else fail place.flaw("this total isn't beside a row")
   }
 }
 
 fn refuse_lost_colon(bracket: Bracket, bundles: [Bundle]) {
   label = bracket.inside.trim_end_chars(digits_and_blanks)
-  if bracket.inside[label.size..].any(byte => byte.is_digit()) and is_good_label(label, bundles) {
+  if bracket.inside[label.size..].any(byte => byte.is_digit())
+      and read_label(label, bundles) is :good(_, _) {
     fail bracket.flaw("this total has no colon: add one before its number, or put a note in ( )")
   }
 }
 
 fn refuse_lost_bracket(bracket: Bracket, bundles: [Bundle]) {
-  if bracket.inside.cut(':') is (label, some(_)) and is_good_label(label, bundles) {
+  if bracket.inside.cut(':') is (label, some(_)) and read_label(label, bundles) is :good(_, _) {
     fail bracket.flaw("this total has no ]: add one after its number, or put a note in ( )")
   }
 }
@@ -138,16 +114,16 @@ fn read_total(bracket: Bracket, bundles: [Bundle]) -> Total? {
     return none
   }
 
-  (label, some(field)) = bracket.inside.cut(':') else {
+  (label_text, some(field)) = bracket.inside.cut(':') else {
     refuse_lost_colon(bracket, bundles)
     return none
   }
 
-  words = label.words().list()
-  last_word = try words.last()
+  label = read_label(label_text, bundles)
   number = field.trim()
   printed = number.parse_digits(10)
-  measure = find_measure(last_word) else {
+  if label is :blank { return none }
+  if label is :unknown_measure {
     if printed is none { return none }
     fail bracket.flaw("a total counts tubes, plugged, sound or inspect: put a note in ( )")
   }
@@ -157,12 +133,15 @@ fn read_total(bracket: Bracket, bundles: [Bundle]) -> Total? {
   }
 
   bracket.refuse_in_parentheses("total")
+  :good(subject, measure) = label else fail bracket.flaw(
+    "a total's label can only begin with \"row\" or with a bundle on the map"
+  )
 
   Total {
-    scope: read_scope(words[..words.size - 1], bundles, bracket.span.opening()),
+    scope: scope_of(subject, bracket.span.opening(), bundles),
     measure,
     span: bracket.span,
-    colon: bracket.span.open + 1 + label.size,
+    colon: bracket.span.open + 1 + label_text.size,
     printed,
   }
 }
