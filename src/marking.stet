@@ -7,7 +7,8 @@ import ./outage {
   read_entries,
 }
 import ./page { Page, is_unshifted }
-import ./totals { Total, columns_are_digits, find_totals }
+import ./total_reading { find_totals }
+import ./totals { Total, columns_are_digits }
 import ./tubesheet { Spot }
 import ./widening { keeps_columns, plan_widening }
 

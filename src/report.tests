@@ -1,7 +1,7 @@
 import ./marking { mark }
 import ./page { Page, Place }
 import ./samples { small_list, small_map, small_map_marked }
-import ./totals { find_totals }
+import ./total_reading { find_totals }
 import ./views { End }
 
 test "a run with nothing to do reports only the counts" {
