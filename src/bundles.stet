@@ -1,5 +1,6 @@
 // Joins each bundle's two end views into one tubesheet, and draws both views from it.
 import ./brackets { find_brackets }
+import ./misleading { refuse_two_numbers, refuse_wide_spacing }
 import ./numbering { numbering_of, read_settings }
 import ./page { Flaw, Page, Place }
 import ./sides { Side }
@@ -112,33 +113,6 @@ fn join(inlet: View, outlet: View, numbering: Side?) -> Bundle {
   }
 
   bundle
-}
-
-// Either number could be the row's, so a list might plug the wrong row.
-fn refuse_two_numbers(page: Page, bundle: Bundle) {
-  for y, line in bundle.sheet.lines {
-    if line.row is not none
-        and bundle.inlet.second_number(page, y) is some(place)
-        and bundle.outlet.second_number(page, y) is not none {
-      fail place.flaw(
-        "this row has two numbers beside it in both views: "
-          + "write its own next to the frame, and take the other out or put it in ( )"
-      )
-    }
-  }
-}
-
-// A wider spacing reads as gaps between the tubes, so one that's ringed by plugs would get no `?`.
-fn refuse_wide_spacing(bundle: Bundle) {
-  advice = if bundle.sheet.has_widely_spaced_tubes() {
-    "draw a row's tubes two columns apart"
-  } else if bundle.sheet.has_widely_spaced_rows() {
-    "draw its rows on adjoining lines"
-  } else {
-    return
-  }
-
-  fail bundle.inlet.corner().flaw("bundle {bundle.name}'s spacing is too wide: {advice}")
 }
 
 pub spec fn has_distinct_names(bundles: [Bundle]) -> Bool {

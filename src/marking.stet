@@ -1,7 +1,7 @@
 // One whole run, from the bytes of a map and a list to the bytes of the new map.
 import ./bundles { Bundle, read_bundles, tubes_are_marks }
 import ./inspection { has_right_inspection_marks, with_inspection_marks }
-import ./notes { refuse_sides_in_notes }
+import ./misleading { refuse_sides_in_notes }
 import ./outage {
   Action, Order, Rejection, Tube, carry_out, has_order, is_acceptable, is_listed, orders_for,
   read_entries,

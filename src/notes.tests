@@ -1,6 +1,8 @@
+// Whole runs on maps whose notes hold a side, a total or a setting, in ( ) or outside them.
 import ./marking { mark }
 import ./page { Flaw }
 import ./samples { map_of, marked_or_flaw }
+import ./sides { Side }
 
 // Plugs A 1 1 on a map that has this as its first line. Returns the new map, or else the flaw.
 fn plugged_under(heading: Str) -> Text {

@@ -141,26 +141,6 @@ pub fn Line.count(self, measure: Measure) -> Size { @cells.count(cell => counts(
 
 pub fn Tubesheet.count(self, measure: Measure) -> Int { @lines.sum(line => line.count(measure)) }
 
-// Whether some row has three tubes or more, yet no row has two that are two columns apart.
-pub fn Tubesheet.has_widely_spaced_tubes(self) -> Bool {
-  for line in @lines {
-    for x in 2..line.cells.size {
-      if line.cells[x - 2].is_tube() and line.cells[x].is_tube() { return false }
-    }
-  }
-
-  @lines.any(line => line.count(:tubes) >= 3)
-}
-
-// Whether there are three rows of tubes or more, yet no two are on adjoining lines.
-pub fn Tubesheet.has_widely_spaced_rows(self) -> Bool {
-  for y in 1..@lines.size {
-    if @lines[y - 1].count(:tubes) > 0 and @lines[y].count(:tubes) > 0 { return false }
-  }
-
-  @lines.count(line => line.count(:tubes) > 0) >= 3
-}
-
 // The row and the position of the tube at `spot`.
 pub fn Tubesheet.address_of(self, spot: Spot, side: Side) -> (Int, Int) {
   require @at(spot).is_tube()

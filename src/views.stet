@@ -4,12 +4,13 @@
 //     1 |   o o X # o o    |
 //     2 |  o o o o#o o o   |
 //       +------------------+
+import ./misleading { refuse_boxed_titles, refuse_stray_rows }
 import ./names { bundle_name }
-import ./page { Page, Place, is_blank, is_plain }
+import ./page { Page, Place, is_blank }
 import ./tubesheet { Cell, Line, Mark, Measure, Tubesheet }
 
 const support_symbols = ascii_set(`#=|-+/\`)
-const hole_symbol: u8 = '.'
+pub const hole_symbol: u8 = '.'
 const title_padding = ascii_set("- ")
 
 pub type End = inlet | outlet
@@ -80,7 +81,7 @@ pub proof fn sheet_counts_its_marks(frame: Frame, page: Page, sheet: Tubesheet, 
 }
 
 // Returns none unless the words are just "Bundle", a name and an end.
-fn parse_title(words: [[u8]]) -> (Text, End)? {
+pub fn parse_title(words: [[u8]]) -> (Text, End)? {
   [first_word, name_word, end_word] = words else return none
   if not first_word.equals_no_case_ascii("bundle") { return none }
   end = try End.all.first_where(end => end_word.equals_no_case_ascii(end.name))
@@ -125,7 +126,7 @@ fn trace_frame(page: Page, corner: Place, right: Size) -> Frame {
   Frame { top, left: left + 1, height: line - top, width: right - left - 1 }
 }
 
-fn cell_for(symbol: u8) -> Cell? {
+pub fn cell_for(symbol: u8) -> Cell? {
   claim every cell: Cell { (result == cell) == stands_for(symbol, cell) }
 
   if is_blank(symbol) { return :gap }
@@ -146,23 +147,14 @@ fn read_cell(page: Page, place: Place) -> Cell {
 }
 
 // Returns the last word before `end` and where it starts. It's empty if a | comes first.
-fn word_before(page: Page, end: Place) -> ([u8], Place) {
+pub fn word_before(page: Page, end: Place) -> ([u8], Place) {
   margin = page.lines[end.line][..end.column].trim_end()
   start = (margin.find_last_where(byte => is_blank(byte) or byte == '|') else -1) + 1
   (margin[start..], Place { line: end.line, column: start })
 }
 
 // The row number is the last word before the frame's left side.
-fn row_number(page: Page, side: Place) -> Int? { word_before(page, side).0.parse_digits(10) }
-
-// If the frame's line `y` has a number, finds a different one just left of it.
-pub fn Frame.second_number(self, page: Page, y: Size) -> Place? {
-  (row_word, row_start) = word_before(page, Place { line: @top + y, column: @left - 1 })
-  row = try row_word.parse_digits(10)
-  (word, start) = word_before(page, row_start)
-  is_number = not word.is_empty() and word.all(byte => byte.is_digit())
-  if is_number and word.parse_digits(10) != row { start } else { none }
-}
+pub fn row_number(page: Page, side: Place) -> Int? { word_before(page, side).0.parse_digits(10) }
 
 fn read_line(page: Page, frame: Frame, line: Size) -> Line {
   claim if succeeds { frame.shows_line(page, line - frame.top, result) }
@@ -186,65 +178,6 @@ fn read_line(page: Page, frame: Frame, line: Size) -> Line {
   }
 
   Line { row, cells }
-}
-
-// Whether the | at `side` leads up to a corner, and the edge from that corner has words in it.
-fn is_in_titled_box(page: Page, side: Place) -> Bool {
-  var top = side
-  while top.line > 0 and page.at(top) == '|' { top.line -= 1 }
-  page.at(top) == '+'
-    and page.lines[top.line][top.column + 1..].cut('+') is (edge, some(_))
-    and edge.any(byte => byte.is_letter())
-}
-
-// Whether the | at `side` has tubes after it, up to another |. A dot is only a hole in what might
-// be meant as a frame, and elsewhere it's part of a note.
-fn starts_a_row(page: Page, side: Place) -> Bool {
-  rest = page.lines[side.line][side.column + 1..]
-  symbols = rest[..rest.find_where(byte => cell_for(byte) is none) else rest.size]
-  drawing = if symbols.find(hole_symbol) is some(dot) and not is_in_titled_box(page, side) {
-    symbols[..dot]
-  } else {
-    symbols
-  }
-
-  other_side = drawing.find_last('|') else return false
-  drawing[..other_side].any(byte => cell_for(byte) is some(:tube(_)))
-}
-
-fn Frame.has_left_side_at(self, place: Place) -> Bool {
-  place.column == @left - 1 and @top <= place.line < @top + @height
-}
-
-// If both of a bundle's titles had the same typo, it would pass for notes and go uncounted.
-fn refuse_stray_rows(page: Page, views: [View]) {
-  for line, columns in page.lines {
-    for column, byte in columns {
-      side = Place { line, column }
-      if byte == '|'
-          and row_number(page, side) is not none
-          and not views.any(view => view.frame.has_left_side_at(side))
-          and starts_a_row(page, side) {
-        fail side.flaw("this row isn't in a frame with a title such as +- Bundle A inlet -+")
-      }
-    }
-  }
-}
-
-// A bundle that's framed in box-drawing characters would pass for notes and go uncounted.
-fn refuse_boxed_titles(page: Page) {
-  for line, columns in page.lines {
-    var previous_box: Size? = none
-    for right, byte in columns {
-      if is_plain(byte) or not page.has_box_drawing_at(Place { line, column: right }) { continue }
-      left = replace(edit previous_box, right) else continue
-      if parse_title(columns[left + 1..right].words().list()) is not none {
-        fail Place { line, column: left }.flaw(
-          "a frame is drawn with +, - and |, not with box-drawing characters"
-        )
-      }
-    }
-  }
 }
 
 // Returns them in reading order.
