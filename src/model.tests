@@ -4,6 +4,7 @@ import ./listing { listing }
 import ./marking { mark }
 import ./outage { Rejection }
 import ./page { Flaw }
+import ./samples { flaw_in }
 import ./sides { find_side }
 
 const row_count = 4
@@ -256,11 +257,6 @@ fn refused_lines(map: Str, list: Str) -> List<Text> {
   }
 
   []
-}
-
-fn flaw_in(map: Str, list: Str) -> Text {
-  _ = mark(map, list) catch Flaw(flaw) { return flaw.message }
-  "no flaw"
 }
 
 test "a run matches the model" (

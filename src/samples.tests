@@ -46,6 +46,8 @@ pub fn marked_or_flaw(map: [u8], list: Str = "", show: fn(Marking) -> Text = new
   show(marking)
 }
 
+pub fn flaw_in(map: [u8], list: Str = "") -> Text { marked_or_flaw(map, list, _ => "no flaw") }
+
 pub fn in_cp437(text: Str) -> List<u8> {
   codes: [(Str, u8); 6] = [
     ("┌", 0xda),
