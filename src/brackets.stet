@@ -41,7 +41,7 @@ pub spec fn is_pair(columns: [u8], open: Int, close: Int) -> Bool {
 }
 
 // Each pair that opens on this line, before the column `end`, is among the brackets.
-pub spec fn has_pairs(brackets: [Bracket], line: Int, columns: [u8], end: Int) -> Bool {
+spec fn has_pairs(brackets: [Bracket], line: Int, columns: [u8], end: Int) -> Bool {
   every open in 0..end {
     every close in 0..columns.size {
       if is_pair(columns, open, close) {
@@ -56,13 +56,18 @@ pub spec fn has_pairs(brackets: [Bracket], line: Int, columns: [u8], end: Int) -
   }
 }
 
+pub spec fn are_brackets_of(brackets: [Bracket], page: Page) -> Bool {
+  (every line, columns in page.lines { has_pairs(brackets, line, columns, columns.size) })
+    and every bracket in brackets { bracket.is_read_from(page) }
+}
+
 // Returns them in reading order.
 pub fn find_brackets(page: Page) -> List<Bracket> {
-  claim every line, columns in page.lines { has_pairs(result, line, columns, columns.size) }
-  claim every bracket in result { bracket.is_read_from(page) }
+  claim are_brackets_of(result, page)
 
   var brackets = List<Bracket>()
   for line, columns in page.lines {
+    if not columns.has('[') { continue }
     is_in_parentheses = in_parentheses(columns)
     for open, byte in columns {
       if byte != '[' { continue }

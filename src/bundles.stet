@@ -1,11 +1,9 @@
 // Joins each bundle's two end views into one tubesheet, and draws both views from it.
-import ./brackets { find_brackets }
-import ./misleading { refuse_two_numbers, refuse_wide_spacing }
-import ./numbering { numbering_of, read_settings }
+import ./numbering { Setting, numbering_of }
 import ./page { Flaw, Page, Place }
 import ./sides { Side }
 import ./tubesheet { Cell, Spot, Tubesheet }
-import ./views { End, Frame, View, find_views, stands_for }
+import ./views { End, Frame, View, stands_for }
 
 // `numbering` is none unless the map sets it, for this bundle or for the whole condenser.
 pub data Bundle { name: Text, inlet: Frame, outlet: Frame, sheet: Tubesheet, numbering: Side? }
@@ -121,31 +119,29 @@ pub spec fn has_distinct_names(bundles: [Bundle]) -> Bool {
   }
 }
 
-spec fn Bundle.has_view(self, view: View) -> Bool {
+pub spec fn Bundle.has_view(self, view: View) -> Bool {
   @name == view.bundle and view.frame == if view.end == :inlet { @inlet } else { @outlet }
 }
 
-pub fn read_bundles(page: Page) -> List<Bundle> {
-  claim if succeeds { has_distinct_names(result) }
+pub type ViewsByTitle = Map<(Text, End), View>
+
+pub spec fn has_right_titles(views: ViewsByTitle) -> Bool {
+  every (name, end), view in views { view.bundle == name and view.end == end }
+}
+
+pub fn index_by_title(take found: List<View>) -> ViewsByTitle {
+  // It holds just the views that were found, each under its own title.
   claim if succeeds {
-    every bundle in result { bundle.is_read_from(page) }
+    has_right_titles(result)
+      and (every view in old found { result.get((view.bundle, view.end)) == view })
+      and every _, view in result { (old found).has(view) }
   }
 
-  // No view is left out, or taken for the other end.
-  claim if succeeds {
-    every view in find_views(page) {
-      any bundle in result { bundle.has_view(view) }
-    }
-  }
-
-  var views = Map<(Text, End), View>()
-  for index, view in take find_views(page) {
-    invariant every found in find_views(page)[..index] {
-      views.get((found.bundle, found.end)) == found
-    }
-
-    invariant every (name, end), known in views { known.bundle == name and known.end == end }
-    invariant every _, known in views { known.frame.shows(page, known.drawn) }
+  var views = ViewsByTitle()
+  for index, view in take found {
+    invariant every done in (old found)[..index] { views.get((done.bundle, done.end)) == done }
+    invariant has_right_titles(views)
+    invariant every _, known in views { (old found).has(known) }
 
     key = (view.bundle, view.end)
     if views.get(key) is some(first) {
@@ -160,7 +156,24 @@ pub fn read_bundles(page: Page) -> List<Bundle> {
     fail Flaw { message: "no frame has a title such as +- Bundle A inlet -+" }
   }
 
-  settings = read_settings(find_brackets(page), views.map((_, view) => view.bundle))
+  views
+}
+
+pub fn pair_views(views: ViewsByTitle, settings: [Setting]) -> List<Bundle> {
+  proved require has_right_titles(views)
+  claim if succeeds { has_distinct_names(result) }
+  claim every page: Page {
+    if succeeds and every _, view in views { view.frame.shows(page, view.drawn) } {
+      every bundle in result { bundle.is_read_from(page) }
+    }
+  }
+
+  claim if succeeds {
+    every _, view in views {
+      any bundle in result { bundle.has_view(view) }
+    }
+  }
+
   var bundles = List<Bundle>()
   for (name, end), view in views {
     invariant has_distinct_names(bundles)
@@ -170,18 +183,18 @@ pub fn read_bundles(page: Page) -> List<Bundle> {
       }
     }
 
-    invariant every bundle in bundles { bundle.is_read_from(page) }
+    invariant every page: Page {
+      if every _, known in views { known.frame.shows(page, known.drawn) } {
+        every bundle in bundles { bundle.is_read_from(page) }
+      }
+    }
+
     invariant every bundle in bundles { not _rest.has((bundle.name, :inlet)) }
 
     other_end: End = if end == :inlet { :outlet } else { :inlet }
     twin = views.get((name, other_end))
       else fail view.frame.corner().flaw("bundle {name} has no {other_end} view")
     if end == :inlet { bundles.push(join(view, twin, numbering_of(name, settings))) }
-  }
-
-  for bundle in bundles {
-    refuse_two_numbers(page, bundle)
-    refuse_wide_spacing(bundle)
   }
 
   bundles

@@ -1,3 +1,4 @@
+import ./drawing { read_drawing }
 import ./samples { flaw_in }
 
 const two_views = """
@@ -8,7 +9,7 @@ const two_views = """
   """
 
 test "a mark is drawn in both views, mirrored" {
-  var page = Page.new(two_views), bundle = read_bundles(page).remove(0)
+  var page = Page.new(two_views), bundle = copy read_drawing(page).bundles[0]
   bundle.sheet.lines[0].cells[3] = :tube(:sound)
   bundle.sheet.lines[1].cells[0] = :tube(:plugged)
   bundle.sheet.lines[1].cells[6] = :tube(:inspect)

@@ -1,13 +1,12 @@
 // One whole run, from the bytes of a map and a list to the bytes of the new map.
-import ./bundles { Bundle, read_bundles, tubes_are_marks }
+import ./bundles { Bundle, tubes_are_marks }
+import ./drawing { Drawing, read_drawing }
 import ./inspection { has_right_inspection_marks, with_inspection_marks }
-import ./misleading { refuse_sides_in_notes }
 import ./outage {
   Action, Order, Rejection, Tube, carry_out, has_order, is_acceptable, is_listed, orders_for,
   read_entries,
 }
 import ./page { Page, is_unshifted }
-import ./total_reading { find_totals }
 import ./totals { Total, columns_are_digits }
 import ./tubesheet { Spot }
 import ./widening { keeps_columns, plan_widening }
@@ -55,18 +54,14 @@ fn reads_back(map: [u8], expected: [Bundle]) -> Bool {
   }
 
   claim if result {
-    has_true_totals(Page.new(map), expected, find_totals(Page.new(map), expected))
+    has_true_totals(Page.new(map), expected, read_drawing(Page.new(map)).totals)
   }
 
   page = Page.new(map)
-  {
-    found = read_bundles(page)
-    found == expected
-      and found.all(bundle => bundle.is_drawn_on(page))
-      and find_totals(page, found).all(total => total.printed == total.value(found))
-  } catch _ {
-    false
-  }
+  Drawing { bundles, totals } = read_drawing(page) catch _ { return false }
+  bundles == expected
+    and bundles.all(bundle => bundle.is_drawn_on(page))
+    and totals.all(total => total.printed == total.value(bundles))
 }
 
 pub fn mark(map: [u8], list: [u8]) -> Marking {
@@ -75,8 +70,8 @@ pub fn mark(map: [u8], list: [u8]) -> Marking {
 
   // The run starts from what's on the map, and changes only its tubes' marks and its totals'
   // digits.
-  claim if succeeds { result.before == read_bundles(Page.new(map)) }
-  claim if succeeds { result.totals == find_totals(Page.new(map), result.before) }
+  claim if succeeds { result.before == read_drawing(Page.new(map)).bundles }
+  claim if succeeds { result.totals == read_drawing(Page.new(map)).totals }
   claim if succeeds {
     keeps_notes(Page.new(map), result.before, result.totals, result.typed)
   }
@@ -112,17 +107,13 @@ pub fn mark(map: [u8], list: [u8]) -> Marking {
 
   // Each total in the new map equals the marks that are drawn there.
   claim if succeeds {
-    has_true_totals(
-      Page.new(result.map),
-      result.after,
-      find_totals(Page.new(result.map), result.after),
-    )
+    has_true_totals(Page.new(result.map), result.after, read_drawing(Page.new(result.map)).totals)
   }
 
   // A list is rejected just when it has a bad line, and otherwise the orders are all that it asks.
   claim if succeeds { is_acceptable(read_entries(list), result.before) }
   claim if fails Rejection(_) {
-    not is_acceptable(read_entries(list), read_bundles(Page.new(map)))
+    not is_acceptable(read_entries(list), read_drawing(Page.new(map)).bundles)
   }
 
   claim if succeeds {
@@ -153,10 +144,8 @@ pub fn mark(map: [u8], list: [u8]) -> Marking {
   }
 
   var page = Page.new(map)
-  before = read_bundles(page)
+  Drawing { bundles: before, totals } = read_drawing(page)
   half_marked = before.map(bundle => bundle.half_marked_spots(page))
-  totals = find_totals(page, before)
-  refuse_sides_in_notes(page, before, totals)
   orders = orders_for(read_entries(list), before)
 
   var after = copy before

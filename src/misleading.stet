@@ -1,8 +1,7 @@
 // Refuses the drawings that could be read, but probably not as they were meant. Each would get a
 // wrong tube marked or a wrong total printed, with no warning.
-import ./brackets { find_brackets }
 import ./bundles { Bundle }
-import ./numbering { read_settings }
+import ./numbering { Setting }
 import ./page { Page, Place, is_plain }
 import ./parentheses { in_parentheses }
 import ./sides { Side }
@@ -127,9 +126,8 @@ pub fn refuse_wide_spacing(bundle: Bundle) {
 
 // The page's lines without their settings, totals and titles. A bundle can be named after a side,
 // so any of those can hold one.
-fn notes_on(page: Page, bundles: [Bundle], totals: [Total]) -> List<List<u8>> {
+fn notes_on(page: Page, bundles: [Bundle], settings: [Setting], totals: [Total]) -> List<List<u8>> {
   var lines = copy page.lines
-  settings = read_settings(find_brackets(page), bundles.map(bundle => bundle.name))
   for span in settings.map(setting => setting.span) + totals.map(total => total.span) {
     lines[span.line][span.open..=span.close].fill(' ')
   }
@@ -160,8 +158,8 @@ fn find_bare_side(columns: [u8]) -> (Size, Side)? {
 
 // A note that has a side in it may be meant as the numbering. If it were ignored, a list would plug
 // tubes from the wrong end.
-pub fn refuse_sides_in_notes(page: Page, bundles: [Bundle], totals: [Total]) {
-  for line, columns in notes_on(page, bundles, totals) {
+pub fn refuse_sides_in_notes(page: Page, bundles: [Bundle], settings: [Setting], totals: [Total]) {
+  for line, columns in notes_on(page, bundles, settings, totals) {
     (column, side) = find_bare_side(columns) else continue
     fail Place { line, column }.flaw(
       "a side in a note sets no numbering: write [numbering: {side}], "

@@ -1,7 +1,7 @@
+import ./drawing { read_drawing }
 import ./marking { mark }
 import ./page { Page, Place }
 import ./samples { small_list, small_map, small_map_marked }
-import ./total_reading { find_totals }
 import ./views { End }
 
 test "a run with nothing to do reports only the counts" {
@@ -101,7 +101,7 @@ test "the report tells of just the tubes and totals that change, in either view"
       == places.any(place => page.at(place) != new_page.at(place))
   }
 
-  for index, total in find_totals(new_page, marking.after) {
+  for index, total in read_drawing(new_page).totals {
     expect tells_of_a_change(text, total.number_start())
       == (total.printed != marking.totals[index].printed)
   }

@@ -1,5 +1,5 @@
 // Tells which of a map's brackets are totals, and refuses those that are broken.
-import ./brackets { Bracket, find_brackets, is_pair }
+import ./brackets { Bracket, are_brackets_of, is_pair }
 import ./bundles { Bundle }
 import ./labels { Subject, read_label }
 import ./page { Page, Place, is_plain }
@@ -129,7 +129,7 @@ fn read_total(bracket: Bracket, bundles: [Bundle]) -> Total? {
 }
 
 // Each pair of brackets around something like "plugged: 12" is among the totals.
-spec fn misses_none(totals: [Total], page: Page) -> Bool {
+pub spec fn misses_none(totals: [Total], page: Page) -> Bool {
   every line, columns in page.lines {
     every open: Int, close: Int {
       if is_pair(columns, open, close) and looks_like_a_total(columns[open + 1..close]) {
@@ -139,11 +139,12 @@ spec fn misses_none(totals: [Total], page: Page) -> Bool {
   }
 }
 
-pub fn find_totals(page: Page, bundles: [Bundle]) -> List<Total> {
-  claim if succeeds { misses_none(result, page) }
-  claim if succeeds {
-    every total in result { total.is_read_from(page) }
+pub fn read_totals(brackets: [Bracket], bundles: [Bundle]) -> List<Total> {
+  claim every page: Page {
+    if succeeds and are_brackets_of(brackets, page) {
+      misses_none(result, page) and every total in result { total.is_read_from(page) }
+    }
   }
 
-  find_brackets(page).filter_map(bracket => read_total(bracket, bundles))
+  brackets.filter_map(bracket => read_total(bracket, bundles))
 }

@@ -1,5 +1,4 @@
-import ./bundles { read_bundles }
-import ./total_reading { find_totals }
+import ./drawing { Drawing, read_drawing }
 import ./widening { plan_widening }
 
 pub const two_bundles = """
@@ -16,8 +15,7 @@ pub const two_bundles = """
 pub fn refreshed(text: Str) -> Text {
   var page = Page.new(text)
   {
-    bundles = read_bundles(page)
-    totals = find_totals(page, bundles)
+    Drawing { bundles, totals } = read_drawing(page)
     widening = plan_widening(page, totals, bundles)
     for total in totals { total.draw(bundles, edit page) }
     widening.apply(page.bytes).utf8_lossy()

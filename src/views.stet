@@ -4,7 +4,6 @@
 //     1 |   o o X # o o    |
 //     2 |  o o o o#o o o   |
 //       +------------------+
-import ./misleading { refuse_boxed_titles, refuse_stray_rows }
 import ./names { bundle_name }
 import ./page { Page, Place, is_blank }
 import ./tubesheet { Cell, Line, Mark, Measure, Tubesheet }
@@ -186,8 +185,6 @@ pub fn find_views(page: Page) -> List<View> {
     every view in result { view.frame.shows(page, view.drawn) }
   }
 
-  refuse_boxed_titles(page)
-
   var views = List<View>()
   for line, columns in page.lines {
     var previous_plus: Size? = none
@@ -203,6 +200,5 @@ pub fn find_views(page: Page) -> List<View> {
     }
   }
 
-  refuse_stray_rows(page, views)
   views
 }
