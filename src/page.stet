@@ -21,6 +21,7 @@ pub type Page {
   pub readonly lines: List<List<u8>>,
   // Where each of those columns' characters starts in `bytes`.
   pub readonly offsets: List<List<Size>>,
+  is_utf8: Bool,
   pub readonly original: ProofOnly<List<u8>>,
 }
   claim is_unshifted(@original, @bytes)
@@ -38,7 +39,7 @@ pub fn is_plain(byte: u8) -> Bool { byte is ' '..='~' }
 pub fn is_blank(byte: u8) -> Bool { byte is ' ' | '\t' }
 
 // Returns the size in bytes and the width in columns of the character at `offset`.
-fn measure(bytes: [u8], is_utf8: Bool, offset: Size, column: Size) -> (Size, Size) {
+fn size_and_width(bytes: [u8], is_utf8: Bool, offset: Size, column: Size) -> (Size, Size) {
   if bytes[offset] == '\t' { return (1, tab_width - column % tab_width) }
   if bytes[offset] == '\n' or (bytes[offset] == '\r' and bytes.get(offset + 1) == '\n') {
     return (1, 0)
@@ -88,7 +89,7 @@ pub fn Page.new(bytes: [u8]) -> Page {
   while offset < bytes.size {
     byte = bytes[offset]
     line = lines.size - 1
-    (size, width) = measure(bytes, is_utf8, offset, lines[line].size)
+    (size, width) = size_and_width(bytes, is_utf8, offset, lines[line].size)
     lines[line].grow_by(width, if is_plain(byte) or byte == '\t' { byte } else { other_character })
     offsets[line].grow_by(width, offset)
     if is_utf8 and is_overlay(bytes, offset) and edit lines[line].last() is some(column) {
@@ -103,7 +104,7 @@ pub fn Page.new(bytes: [u8]) -> Page {
     offset += size
   }
 
-  Page { bytes, lines, offsets, original: proof_only(bytes) }
+  Page { bytes, lines, offsets, is_utf8, original: proof_only(bytes) }
 }
 
 // The page is blank beyond the end of each line, and below the last.
@@ -115,13 +116,18 @@ pub fn Page.at(self, place: Place) -> u8 {
   }
 }
 
-// Only finds one that's in UTF-8. If the rest of the page isn't, each of its three bytes has a
-// column.
+fn Page.starts_box_drawing(self, offset: Int) -> Bool {
+  @bytes.decode_char(offset) is some((character, _)) and character is '\u{2500}'..='\u{257f}'
+}
+
+// Only finds one that's in UTF-8.
 pub fn Page.has_box_drawing_at(self, place: Place) -> Bool {
-  @at(place) == other_character and [0, 1, 2].any(back => {
-    @bytes.decode_char(@offsets[place.line][place.column] - back) is some((character, _))
-      and character is '\u{2500}'..='\u{257f}'
-  })
+  if @at(place) != other_character { return false }
+  offset = @offsets[place.line][place.column]
+  if @is_utf8 { return @starts_box_drawing(offset) }
+
+  // Each byte has a column, so this may be any of the character's three.
+  [0, 1, 2].any(back => @starts_box_drawing(offset - back))
 }
 
 // `at`, for the sums that claims work out.
