@@ -62,11 +62,17 @@ pub spec fn is_repeated(sheet: Tubesheet, row: Int) -> Bool {
   }
 }
 
+type RowSearch = missing | on_line(Size) | repeated
+
+fn Tubesheet.find_row(self, row: Int) -> RowSearch {
+  y = @lines.find_where(line => line.row == row) else return :missing
+  if @lines[y + 1..].any(line => line.row == row) { :repeated } else { :on_line(y) }
+}
+
 pub fn Tubesheet.repeats_row(self, row: Int) -> Bool {
   claim result == is_repeated(self, row)
 
-  y = @lines.find_where(line => line.row == row) else return false
-  @lines[y + 1..].any(line => line.row == row)
+  @find_row(row) is :repeated
 }
 
 // The column that's `step` columns in from the end at which this side starts.
@@ -115,8 +121,11 @@ pub fn Tubesheet.locate(self, row: Int, position: Int, side: Side) -> Spot {
     every spot: Spot { not has_address(self, spot, row, position, side) }
   }
 
-  y = @lines.find_where(line => line.row == row) else fail Miss.no_such_row
-  if @lines[y + 1..].any(line => line.row == row) { fail Miss.repeated_row }
+  y = match @find_row(row) {
+    :missing => fail Miss.no_such_row
+    :repeated => fail Miss.repeated_row
+    :on_line(found) => found
+  }
 
   line = @lines[y]
   x = line.find_position(position, side)
