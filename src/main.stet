@@ -1,4 +1,5 @@
-// The command line, the files and the exit codes.
+// The command line, the files and the exit codes. The bytes of an outage's list are called `outage`
+// here, since `list` is a command.
 import cli
 import io
 import ./listing { listing }
@@ -40,26 +41,26 @@ claim before io.update(_, _, _, _) { not io.update called }
 data Outcome { report: Text, is_changed: Bool }
 
 // Returns the new map too.
-fn work_out(map: [u8], list: [u8]) -> (List<u8>, Outcome) {
+fn work_out(map: [u8], outage: [u8]) -> (List<u8>, Outcome) {
   claim if succeeds {
-    result.0 == mark(map, list).map and result.1.is_changed == (result.0 != map)
+    result.0 == mark(map, outage).map and result.1.is_changed == (result.0 != map)
   }
 
-  marking = mark(map, list)
+  marking = mark(map, outage)
   (marking.map, Outcome { report: report(marking), is_changed: marking.map != map })
 }
 
 // Runs on the same map take turns, so that neither loses the other's marks.
-fn update_map(path: Path, list: [u8]) -> Outcome {
+fn update_map(path: Path, outage: [u8]) -> Outcome {
   claim before io.update(saved, _, _, _) { saved == path }
   claim if succeeds { io.update returned _ }
 
   var outcome: Outcome? = none
   io.update(path, contents => {
     // What's saved is what `mark` makes of the file and the whole list.
-    claim if succeeds { contents is some(map) and result == mark(map, list).map }
+    claim if succeeds { contents is some(map) and result == mark(map, outage).map }
 
-    (new_map, latest) = work_out(contents else fail io.error(path, :missing), list)
+    (new_map, latest) = work_out(contents else fail io.error(path, :missing), outage)
     outcome = latest
     new_map
   })
@@ -76,15 +77,15 @@ fn finish(outcome: Outcome, verdict: Str, exit_code: u8) -> u8 {
   exit_code
 }
 
-fn run_mark(map: Path, list: [u8]?, is_dry_run: Bool) -> u8 {
+fn run_mark(map: Path, outage: [u8]?, is_dry_run: Bool) -> u8 {
   claim if is_dry_run { io.update never called }
   claim if succeeds and not is_dry_run {
-    any update_map(path, entries) returned _ { path == map and entries == (list else []) }
+    any update_map(path, given) returned _ { path == map and given == (outage else []) }
   }
 
-  text = list else []
-  var outcome = if is_dry_run { work_out(io.read(map), text).1 } else { update_map(map, text) }
-  if list is none {
+  bytes = outage else []
+  var outcome = if is_dry_run { work_out(io.read(map), bytes).1 } else { update_map(map, bytes) }
+  if outage is none {
     outcome.report.add("No list was given, so no tube was plugged or restored.\n")
   }
 
@@ -128,16 +129,16 @@ fn run(command: Command) -> u8 {
   }
 
   claim if command is :check(_) | :list(_, _) { io.update never called }
-  claim before run_mark(_, entries, _) {
+  claim before run_mark(_, outage, _) {
     if command is :mark(_, some(_), _) {
-      any io.Reader.read_all(_, _) returned whole { entries == whole }
+      any io.Reader.read_all(_, _) returned whole { outage == whole }
     }
   }
 
   match command {
-    :mark(map, list, options) => {
-      entries = list.map(file => io.reader_or_stdin(file.path()).read_all())
-      run_mark(map.path(), entries, options.dry_run)
+    :mark(map, outage_file, options) => {
+      outage = outage_file.map(file => io.reader_or_stdin(file.path()).read_all())
+      run_mark(map.path(), outage, options.dry_run)
     }
     :check(map) => run_check(map.path())
     :list(map, options) => run_list(map.path(), options.from)
