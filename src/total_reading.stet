@@ -146,5 +146,22 @@ pub fn read_totals(brackets: [Bracket], bundles: [Bundle]) -> List<Total> {
     }
   }
 
-  brackets.filter_map(bracket => read_total(bracket, bundles))
+  var totals = List<Total>()
+  for index, bracket in brackets {
+    invariant every done in brackets[..index] {
+      if done.is_closed and looks_like_a_total(done.inside) {
+        any total in totals { total.span == done.span }
+      }
+    }
+
+    invariant every page: Page {
+      if are_brackets_of(brackets, page) {
+        every total in totals { total.is_read_from(page) }
+      }
+    }
+
+    if read_total(bracket, bundles) is some(total) { totals.push(total) }
+  }
+
+  totals
 }
