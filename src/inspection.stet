@@ -99,18 +99,12 @@ proof fn weights_add_up(sheet: Tubesheet, spot: Spot, others: [Spot]) {
 
 fn is_surrounded(sheet: Tubesheet, spot: Spot) -> Bool {
   claim if sheet.at(spot) is :tube(_) { result == has_mostly_plugged_neighbors(sheet, spot) }
+
+  // Plugs have to outnumber the sound neighbors. So a tube that has only plugs around it is never
+  // missed, and one that has none is never marked.
   claim result
     == (neighbors(sheet, spot).count(other => sheet.at(other) is :tube(:plugged))
       > neighbors(sheet, spot).count(other => sheet.at(other) is not :tube(:plugged)))
-
-  // A tube that has only plugs around it is never missed, and one that has none is never marked.
-  claim if neighbors(sheet, spot).all(other => sheet.at(other) is :tube(:plugged)) {
-    result == not neighbors(sheet, spot).is_empty()
-  }
-
-  claim if result {
-    any other in neighbors(sheet, spot) { sheet.at(other) is :tube(:plugged) }
-  }
 
   around = neighbors(sheet, spot)
 
@@ -158,7 +152,9 @@ proof fn inspection_marks_surround_nothing(a: Tubesheet, b: Tubesheet, spot: Spo
 
 // Also clears the mark from each tube that's no longer surrounded.
 pub fn with_inspection_marks(sheet: Tubesheet) -> Tubesheet {
+  // No plug is added or hidden, and no tube is added or lost.
   claim differ_only_in_inspection_marks(sheet, result)
+
   claim has_right_inspection_marks(result) by {
     prove every spot: Spot {
       has_mostly_plugged_neighbors(sheet, spot) == has_mostly_plugged_neighbors(result, spot)
@@ -170,12 +166,6 @@ pub fn with_inspection_marks(sheet: Tubesheet) -> Tubesheet {
   claim every spot: Spot {
     (result.at(spot) is :tube(:inspect))
       == (sheet.at(spot) is :tube(:sound | :inspect) and is_surrounded(sheet, spot))
-  }
-
-  // No plug is added or hidden, and no tube is added or lost.
-  claim every spot: Spot {
-    (result.at(spot) is :tube(:plugged)) == (sheet.at(spot) is :tube(:plugged))
-      and (result.at(spot) is :tube(_)) == (sheet.at(spot) is :tube(_))
   }
 
   Tubesheet {

@@ -6,7 +6,7 @@ import ./outage {
   Action, Order, Rejection, Tube, carry_out, has_order, is_acceptable, is_listed, orders_for,
   read_entries,
 }
-import ./page { Page, is_unshifted }
+import ./page { Page }
 import ./totals { Total, columns_are_digits }
 import ./tubesheet { Spot }
 import ./widening { keeps_columns, plan_widening }
@@ -24,12 +24,25 @@ pub data Marking {
   totals: List<Total>,
 }
 
-spec fn has_true_totals(page: Page, bundles: [Bundle], totals: [Total]) -> Bool {
-  every total in totals {
+// The drawing has these bundles, and each of its totals equals their marks on the page.
+spec fn has_true_totals(page: Page, drawing: Drawing, bundles: [Bundle]) -> Bool {
+  drawing.bundles == bundles and every total in drawing.totals {
     total.is_read_from(page)
       and total.printed is some(number)
       and number == total.marks_drawn(page, bundles)
   }
+}
+
+// Each tube that has an order ends up as that says, and no other tube gains or loses a plug.
+spec fn follows_orders(before: [Bundle], orders: [Order], after: [Bundle]) -> Bool {
+  (every order in orders {
+    order.tube.cell(after).is_plugged() == (order.action == :plug)
+  })
+    and every tube: Tube {
+      if tube.bundle < before.size and orders.all(order => order.tube != tube) {
+        tube.cell(after).is_plugged() == tube.cell(before).is_plugged()
+      }
+    }
 }
 
 // Each byte of the page is kept, unless it's a tube that's still a tube, or a digit or a space in a
@@ -54,7 +67,7 @@ fn reads_back(map: [u8], expected: [Bundle]) -> Bool {
   }
 
   claim if result {
-    has_true_totals(Page.new(map), expected, read_drawing(Page.new(map)).totals)
+    has_true_totals(Page.new(map), read_drawing(Page.new(map)), expected)
   }
 
   page = Page.new(map)
@@ -64,19 +77,61 @@ fn reads_back(map: [u8], expected: [Bundle]) -> Bool {
     and totals.all(total => total.printed == total.value(bundles))
 }
 
+// The claims follow the rules that must always hold, which NOTES.md numbers. Rule 7 is claimed in
+// main.stet, and part of rule 8 in listing.stet.
 pub fn mark(map: [u8], list: [u8]) -> Marking {
-  claim if succeeds { reads_back(result.map, result.after) }
-  claim if succeeds { is_unshifted(map, result.typed) }
+  // The bundles and totals that the other claims start from are those on the map.
+  claim if succeeds {
+    drawing = read_drawing(Page.new(map))
+    result.before == drawing.bundles and result.totals == drawing.totals
+  }
 
-  // The run starts from what's on the map, and changes only its tubes' marks and its totals'
-  // digits.
-  claim if succeeds { result.before == read_drawing(Page.new(map)).bundles }
-  claim if succeeds { result.totals == read_drawing(Page.new(map)).totals }
+  // The next run accepts the new map, and finds the bundles just as this one left them.
+  claim if succeeds { reads_back(result.map, result.after) }
+
+  // Rule 1: each inlet view shows the tubes as they are now, and its outlet is its mirror.
+  claim if succeeds {
+    every bundle in result.after { bundle.is_shown_on(Page.new(result.map)) }
+  }
+
+  // Rule 2: each total in the new map equals the marks that are drawn there.
+  claim if succeeds {
+    has_true_totals(Page.new(result.map), read_drawing(Page.new(result.map)), result.after)
+  }
+
+  // Rule 3: a list is rejected just when it has a bad line, such as an address that doesn't
+  // identify exactly one tube.
+  claim if succeeds { is_acceptable(read_entries(list), result.before) }
+  claim if fails Rejection(_) {
+    not is_acceptable(read_entries(list), read_drawing(Page.new(map)).bundles)
+  }
+
+  // Rule 4: the orders are just what the list asks for, and only they change a plug. No bundle or
+  // tube is added, lost or moved.
+  claim if succeeds {
+    every action: Action, tube: Tube {
+      has_order(result.orders, action, tube)
+        == is_listed(read_entries(list), action, tube, result.before)
+    }
+  }
+
+  claim if succeeds { follows_orders(result.before, result.orders, result.after) }
+  claim if succeeds {
+    result.after.size == result.before.size
+      and every index, bundle in result.after { bundle.has_tubes_of(result.before[index]) }
+  }
+
+  // Rule 5: the inspection marks follow from the plugs as they are after the list.
+  claim if succeeds {
+    every bundle in result.after { has_right_inspection_marks(bundle.sheet) }
+  }
+
+  // Rule 6: the run types over nothing but tubes' marks and totals' digits.
   claim if succeeds {
     keeps_notes(Page.new(map), result.before, result.totals, result.typed)
   }
 
-  // After that, it only widens the totals that don't fit.
+  // Rule 6: after that it only widens totals, and none if they all fit.
   claim if succeeds {
     widening = plan_widening(Page.new(map), result.totals, result.after)
     widening.only_widens(Page.new(map), result.totals)
@@ -88,59 +143,10 @@ pub fn mark(map: [u8], list: [u8]) -> Marking {
     result.map == result.typed
   }
 
-  // No bundle or tube is added, lost or moved.
-  claim if succeeds {
-    result.after.size == result.before.size
-      and every index, bundle in result.after { bundle.has_tubes_of(result.before[index]) }
-  }
-
-  // Whatever is widened, the rest of the map stays in its columns.
+  // Rule 6: whatever is widened, the rest of the map stays in its columns.
   claim if succeeds {
     result.map == result.typed
       or keeps_columns(Page.new(map), Page.new(result.map), result.totals, result.after)
-  }
-
-  // In the new map, each inlet view shows the tubes as they are now, and its outlet is its mirror.
-  claim if succeeds {
-    every bundle in result.after { bundle.is_shown_on(Page.new(result.map)) }
-  }
-
-  // Each total in the new map equals the marks that are drawn there.
-  claim if succeeds {
-    has_true_totals(Page.new(result.map), result.after, read_drawing(Page.new(result.map)).totals)
-  }
-
-  // A list is rejected just when it has a bad line, and otherwise the orders are all that it asks.
-  claim if succeeds { is_acceptable(read_entries(list), result.before) }
-  claim if fails Rejection(_) {
-    not is_acceptable(read_entries(list), read_drawing(Page.new(map)).bundles)
-  }
-
-  claim if succeeds {
-    every action: Action, tube: Tube {
-      has_order(result.orders, action, tube)
-        == is_listed(read_entries(list), action, tube, result.before)
-    }
-  }
-
-  // Each listed tube ends up as the list says, and no other tube gains or loses a plug.
-  claim if succeeds {
-    every order in result.orders {
-      order.tube.cell(result.after).is_plugged() == (order.action == :plug)
-    }
-  }
-
-  claim if succeeds {
-    every tube: Tube {
-      if tube.bundle < result.before.size and result.orders.all(order => order.tube != tube) {
-        tube.cell(result.after).is_plugged() == tube.cell(result.before).is_plugged()
-      }
-    }
-  }
-
-  // The inspection marks follow from the plugs as they are after the list, in every bundle.
-  claim if succeeds {
-    every bundle in result.after { has_right_inspection_marks(bundle.sheet) }
   }
 
   var page = Page.new(map)

@@ -27,7 +27,7 @@ pub type Page {
   claim is_unshifted(@original, @bytes)
 
 // Every byte is where it was, unless one plain character has taken the place of another.
-pub spec fn is_unshifted(before: [u8], after: [u8]) -> Bool {
+spec fn is_unshifted(before: [u8], after: [u8]) -> Bool {
   before.size == after.size and every offset in 0..before.size {
     after[offset] == before[offset] or (32 <= before[offset] <= 126 and 32 <= after[offset] <= 126)
   }
