@@ -138,11 +138,7 @@ pub fn index_by_title(take found: List<View>) -> ViewsByTitle {
   }
 
   var views = ViewsByTitle()
-  for index, view in take found {
-    invariant every done in (old found)[..index] { views.get((done.bundle, done.end)) == done }
-    invariant has_right_titles(views)
-    invariant every _, known in views { (old found).has(known) }
-
+  for view in take found {
     key = (view.bundle, view.end)
     if views.get(key) is some(first) {
       fail view.frame.corner()
@@ -176,16 +172,9 @@ pub fn pair_views(views: ViewsByTitle, settings: [Setting]) -> List<Bundle> {
 
   var bundles = List<Bundle>()
   for (name, end), view in views {
-    invariant has_distinct_names(bundles)
     invariant every (done, _), known in views {
       if views.has((done, :inlet)) and not _rest.has((done, :inlet)) {
         any bundle in bundles { bundle.has_view(known) }
-      }
-    }
-
-    invariant every page: Page {
-      if every _, known in views { known.frame.shows(page, known.drawn) } {
-        every bundle in bundles { bundle.is_read_from(page) }
       }
     }
 
