@@ -19,9 +19,8 @@
 
 ## Other rules
 The list:
-- `plugged` and `restored` can stand for `plug` and `restore`, and `#` starts a comment.
-- A line ends at LF, CR LF, a lone CR, a form feed, a vertical tab, U+0085, U+2028 or U+2029. The
-  last line needn't be ended, so a list that's cut short in `plug A 4 10` can plug A 4 1.
+- `plugged` and `restored` can stand for `plug` and `restore`.
+- A line ends at LF, CR LF, a lone CR, a form feed, a vertical tab, U+0085, U+2028 or U+2029.
 - Plugging a plugged tube or restoring a sound one is reported and isn't an error, so a list can be
   run twice.
 - A wrong `from` line changes no side, so the lines after it are checked from the side before it.
@@ -39,17 +38,14 @@ The map:
   and the rest of the map can still be marked.
 - A second number beside a row is a word of digits alone, which begins after a blank or a `|`. So `7.`
   and `2019-07` aren't numbers. `01` repeats row 1's own, and a baffle can have any numbers beside it.
-- An unknown character inside a frame, or two tubes side by side with no column between, is refused.
-- A character with an accent or a stroke on it is an unknown one, so a struck-out `X` is no plug.
+- A character with an accent or a stroke on it is an unknown symbol, so a struck-out `X` is no plug.
   Invisible characters, such as a zero-width space, are ignored and kept.
 - A divider across a frame is `|---|`, since `+---+` ends it.
 - A `+---+` box whose title begins with `Bundle` is refused unless it's an end view.
-- A tab counts as a space in or beside a title that's between box-drawing characters.
-- A bundle in such a box is a note, and left out of the totals, if its title is mistyped or has a name
-  such as `Süd`, or its box is in an old code page and not UTF-8.
-- A numbered row of tubes between two `|` is refused unless it's in a titled frame. One that has a
-  hole, such as `1 | o . o |`, is a note when it's in no end view, unless it's in a `+---+` box that
-  has a title.
+- A tab counts as a space in or beside a title that's between box-drawing characters. Those are
+  recognized by their UTF-8 bytes, even in a map that isn't UTF-8 throughout.
+- A numbered row that has a hole, such as `1 | o . o |`, is only refused as a stray row if it's in a
+  `+---+` box that has a title. Elsewhere outside the end views, it's a note.
 - A line that has only holes needs no number. If the inlet view gives it one, it's a row: its
   addresses are refused as holes, and so are a second row's that has that number.
 - Holes are gaps in a bundle's spacing, so one whose rows are all like `o . o . o` is refused.
@@ -59,11 +55,10 @@ The map:
 - A line that has only supports is no row, so a bundle of three or more rows with a baffle between
   every two is refused for its spacing. Two tubes with a support between are still two columns apart.
 - A support parts two tubes on a diagonal only if it's drawn on both sides of that diagonal.
-- Columns are counted as an editor shows them: tab stops are 8 apart, and a wide character takes two.
-  A symbol that U+FE0F turns into an emoji takes one.
+- Tab stops are 8 columns apart, and a wide character takes two columns. A symbol that U+FE0F turns
+  into an emoji takes one.
 - In a map that isn't UTF-8 throughout, only a line's end takes no column. A form feed, a lone CR and
-  each byte of a byte order mark take one, and nothing is an accent, a stroke or invisible. A title
-  between box-drawing characters that are in UTF-8 is still refused.
+  each byte of a byte order mark take one, and nothing is an accent, a stroke or invisible.
 - The map's lines end at LF or CR LF. The encoding and the line ends are kept.
 - Saving puts a new file in the map's place, with the same permissions. A symbolic link is followed,
   but another hard link keeps the old map.
@@ -71,24 +66,22 @@ The map:
 Totals:
 - `sound` includes the tubes that are marked `?`. A tube counts once, though it's drawn twice.
 - A total can be left blank. One that changes is aligned to the right of its brackets.
-- A total whose number doesn't fit is widened to just its digits, and is never narrowed.
+- A total that's widened gets just the columns that its digits need.
 - A widened total can use up every blank before a note or another total, but has to leave one before
   a row's number. A tab that it covers is taken out, and one that it partly covers stays.
 - `list` refuses a map whose total has no room to widen, since `mark` would refuse its list (rule 8).
-- `[row …]` belongs to the nearest view to its left, or if there's none, to its right. So between two
-  bundles it's the left one's, even if it's closer to the right one, or the left one has only a
-  baffle on that line, which counts as 0. It always means that row, even if a bundle is named ROW.
-- `[words: number]` is always taken for a total, and refused if its label is unknown. So is a known
-  label that has anything but digits and spaces after its colon. `[plugged: 2019]` is typed over.
+- `[row …]` belongs to the nearest view to its left, even one that has only a baffle on that line,
+  which counts as 0. If there's none, it belongs to the nearest to its right. It always means that
+  row, even if a bundle is named ROW.
+- A known label that has anything but digits and spaces after its colon is refused. `[plugged: 2019]`
+  is typed over.
 - A tab counts as a space in a total that has lost its colon or its `]`.
 - A total that has lost its colon can have spaces anywhere among its digits, so `[plugged 1 200]` and
   `[tubes 3 5]` are refused.
 - `[A plugged 9`, which has lost both its colon and its `]`, is a note. So is `A plugged: 9]`.
-- Text in brackets that's neither a total nor refused is a note, and is never refreshed.
 
 The report:
-- It gives each tube's line and column in the inlet view, and lists every tube that's to be
-  inspected, whether or not this run flagged it.
+- It lists every tube that's to be inspected, whether or not this run flagged it.
 - It lists each tube and total that changed, even if only the outlet view did.
 - `(listed as 3)` goes by a tube's first mention alone.
 - When `list` refuses a repeated row, it gives the line in the inlet view of the first tube that it
